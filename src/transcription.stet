@@ -1,0 +1,81 @@
+// A phrase's phonetic transcription: reading its symbols, and finding and marking targets in it.
+import unicode
+
+// `gaps[i]` is what's written before `symbols[i]`, and the last gap is what follows them all. Gaps
+// hold spaces and marks, which are shown on the sheets but never matched.
+pub type Transcription { pub readonly symbols: List<Text>, gaps: List<Text> }
+  where gaps.size == symbols.size + 1
+
+// The symbols from `start` up to, but not including, `end`.
+pub data Span { start: Int, end: Int }
+
+pub table Problem | message: Str {
+  no_symbols      | "has no symbols"
+  bracket         | "has a square bracket, which the sheets keep for marking targets"
+  invisible       | "has an invisible character, which would stop a symbol from matching"
+}
+
+// Word breaks, syllable breaks, stress, liaison and commas aren't sounds.
+fn is_mark(c: Char) -> Bool { c is '/' | '.' | 'ˈ' | 'ˌ' | '‿' | ',' }
+
+// Symbols are whatever stands between spaces and marks. They're kept in Unicode's composed form,
+// so that ç is the same symbol however it was typed.
+pub fn Transcription.read(written: Str) -> Transcription {
+  var symbols = List<Text>(), gaps = List<Text>(), gap = "", symbol = ""
+  for c in unicode.words(unicode.nfc(written)).join(" ").chars {
+    if c is '[' | ']' { fail Problem.bracket }
+    if c.is_unsafe_to_print() or unicode.is_default_ignorable(c) { fail Problem.invisible }
+
+    if c == ' ' or is_mark(c) {
+      if not symbol.is_empty() { symbols.push(replace(edit symbol, "")) }
+      gap.push_char(c)
+    } else {
+      if symbol.is_empty() { gaps.push(replace(edit gap, "")) }
+      symbol.push_char(c)
+    }
+  }
+
+  if not symbol.is_empty() { symbols.push(symbol) }
+  if symbols.is_empty() { fail Problem.no_symbols }
+  gaps.push(gap)
+  Transcription { symbols, gaps }
+}
+
+pub spec fn stands_at(symbols: [Text], target: [Text], start: Int) -> Bool {
+  0 <= start
+    and start + target.size <= symbols.size
+    and every i in 0..target.size { symbols[start + i] == target[i] }
+}
+
+// Returns each place where the target starts. Occurrences may overlap.
+pub fn occurrences(symbols: [Text], target: [Text]) -> List<Int> {
+  // None is invented, none is missed, and none is counted twice.
+  claim every start in result { stands_at(symbols, target, start) }
+  claim every start in 0..symbols.size {
+    if stands_at(symbols, target, start) { result.has(start) }
+  }
+
+  claim every i in 1..result.size { result[i - 1] < result[i] }
+
+  var starts = List<Int>()
+  for start in 0..symbols.size {
+    end = start + target.size
+    if end <= symbols.size and symbols[start..end] == target { starts.push(start) }
+  }
+
+  starts
+}
+
+// Writes the transcription with square brackets around each span. Spans that overlap share a pair.
+pub fn Transcription.marked(self, spans: [Span]) -> Text {
+  var text = ""
+  for at, symbol in @symbols {
+    is_inside = spans.any(span => span.start <= at < span.end)
+    text.add(@gaps[at])
+    if is_inside and not spans.any(span => span.start < at < span.end) { text.add("[") }
+    text.add(symbol)
+    if is_inside and not spans.any(span => span.start < at + 1 < span.end) { text.add("]") }
+  }
+
+  text + @gaps[@symbols.size]
+}
