@@ -1,0 +1,20 @@
+// What singing costs: time and vocal effort. Phrases have a load, and a lesson's limit is one too.
+
+pub type Amount = Int where it >= 0
+pub data Load { ms: Amount = 0, effort: Amount = 0 }
+
+type Thousandths = Decimal(3)
+
+// Reads a number of seconds above 0, such as 4.5, as milliseconds.
+pub fn read_seconds(text: Str) -> Amount? {
+  ms = (try Thousandths.read(text)).units
+  if ms > 0 { ms } else { none }
+}
+
+// Reads a whole number from 0 up.
+pub fn read_effort(text: Str) -> Amount? { Amount.of(try text.to_int()) }
+
+expect read_seconds("4.5") == 4500 and read_seconds("0.001") == 1
+expect read_seconds(each("0", "-1", "1.0005", "1e99", "1:30", "")) is none
+expect read_effort("0") == 0 and read_effort("12") == 12
+expect read_effort(each("-1", "2.5", "high", "")) is none

@@ -1,0 +1,41 @@
+const headings = "scene,seconds,effort,sounds\n"
+
+fn mistake_in(text: Str) -> Text {
+  _ = read(text) catch mistake { return mistake.message }
+  "none"
+}
+
+test "reads a spreadsheet's export, whatever its separator" {
+  separator = each(",", ";", "\t")
+  text = "\u{feff}Words|Effort| Seconds |Notes|Sounds|Bar|Scene\r\n"
+    + "\"Ach, ich\"|3|4.5|slowly|a x / ɪ ç|12|Aria\r\n"
+  [phrase] = read(text.replace("|", separator)) else panic("there's one phrase")
+  expect (phrase.row, phrase.scene, phrase.bar, phrase.words) == (2, "Aria", "12", "Ach, ich")
+  expect phrase.load == Load { ms: 4500, effort: 3 }
+  expect phrase.sounds.symbols == ["a", "x", "ɪ", "ç"]
+}
+
+test "a new scene or a blank row breaks the run" {
+  phrases = read(headings + "A,1,1,a\n,1,1,a\nA,1,1,a\n\n,1,1,a\n,,,\n,1,1,a\nB,1,1,a\n,1,1,a")
+  expect phrases.map(phrase => phrase.row) == [2, 3, 4, 6, 8, 9, 10]
+  expect phrases.map(phrase => phrase.scene).join("") == "AAAAABB"
+  expect phrases.map(phrase => phrase.follows_on) == [false, true, true, false, false, false, true]
+}
+
+test "a line break inside a cell doesn't break the run" {
+  expect read(headings + "A,1,1,\"a\nb\"\n,1,1,a")[1].follows_on
+}
+
+test "a mistake says where it is" {
+  expect mistake_in("") == `the first row has no heading "scene"`
+  expect mistake_in("scene,seconds,sounds\n") == `the first row has no heading "effort"`
+  expect mistake_in(headings) == "there are no phrases"
+  expect mistake_in(headings + ",1,1,a") == `row 2: "scene" is empty`
+  expect mistake_in(headings + "A,1,1,a\n\n,1,1,/") == `row 4: "sounds" has no symbols`
+  expect mistake_in(headings + "A\u{1b},1,1,a") == `row 2: "scene" has a control character`
+  expect mistake_in(headings + "A,1,1,a, b").starts_with("line 2: ")
+  expect mistake_in(headings + "A,0,1,a")
+    == `row 2: "seconds" has to be a number above 0 with at most 3 decimals, and not "0"`
+  expect mistake_in(headings + "A,1,-1,a")
+    == `row 2: "effort" has to be a whole number from 0 up, and not "-1"`
+}

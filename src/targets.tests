@@ -1,0 +1,16 @@
+fn mistake_in(rows: Str) -> Text {
+  _ = read("target,lessons\n{rows}") catch mistake { return mistake.message }
+  "none"
+}
+
+test "reads sounds and sequences" {
+  expect read("target,lessons\nç,4\n ˈʃ  t ,2\n")
+    == [Target { symbols: ["ç"], lessons: 4 }, Target { symbols: ["ʃ", "t"], lessons: 2 }]
+}
+
+test "a mistake says where it is" {
+  expect mistake_in("") == "there are no targets"
+  expect mistake_in(",1") == `row 2: "target" has no symbols`
+  expect mistake_in("ç,1\nc\u{327},2") == "row 3: the target ç is already listed"
+  expect mistake_in("a,0") == `row 2: "lessons" has to be a whole number from 1 up, and not "0"`
+}
