@@ -3,6 +3,18 @@
 pub type Amount = Int where it >= 0
 pub data Load { ms: Amount = 0, effort: Amount = 0 }
 
+pub fn Load.is_within(self, limit: Load) -> Bool { @ms <= limit.ms and @effort <= limit.effort }
+
+pub fn Load.plus(self, other: Load) -> Load {
+  Load { ms: @ms + other.ms, effort: @effort + other.effort }
+}
+
+pub fn Load.minus(self, part: Load) -> Load {
+  require part.is_within(self)
+
+  Load { ms: @ms - part.ms, effort: @effort - part.effort }
+}
+
 type Thousandths = Decimal(3)
 
 // Reads a number of seconds above 0, such as 4.5, as milliseconds.

@@ -1,0 +1,130 @@
+// A plan in the making, which says which lesson each phrase is in. The searches can only change it
+// by `add` and `remove`, so none of them can overfill a lesson or set a phrase twice.
+import ./brief { Brief }
+import ./load { Load }
+
+type Slot { load: Load, lesson: Size? }
+
+spec fn ms_in(slots: [Slot], lesson: Int) -> Int {
+  slots.sum(slot => if slot.lesson == lesson { slot.load.ms } else { 0 })
+}
+
+spec fn effort_in(slots: [Slot], lesson: Int) -> Int {
+  slots.sum(slot => if slot.lesson == lesson { slot.load.effort } else { 0 })
+}
+
+pub type Draft {
+  pub readonly brief: read Brief,
+  slots: List<Slot>,                     // one for each phrase
+  pub readonly room: List<Load>,         // what each lesson has left
+  pub readonly counts: List<List<Int>>,  // for each lesson, how often it has each target
+  pub readonly lessons_with: List<Int>,  // for each target, how many lessons have it
+}
+  claim @slots.size == @brief.phrases.size and @room.size == @brief.limits.size
+  claim every at, slot in @slots { slot.load == @brief.phrases[at].load }
+
+  // A lesson's phrases and its room, which is never negative, add up to its limit.
+  claim every lesson, room in @room {
+    ms_in(@slots, lesson) + room.ms == @brief.limits[lesson].ms
+      and effort_in(@slots, lesson) + room.effort == @brief.limits[lesson].effort
+  }
+
+pub fn Draft.new(brief: Brief) -> Draft {
+  Draft {
+    brief,
+    slots: brief.phrases.map(phrase => Slot { load: phrase.load, lesson: none }),
+    room: brief.limits,
+    counts: List.filled(brief.limits.size, List.filled(brief.targets.size, 0)),
+    lessons_with: List.filled(brief.targets.size, 0),
+  }
+}
+
+pub fn Draft.lesson_of(self, phrase: Size) -> Size? { @slots[phrase].lesson }
+
+pub fn Draft.can_add(self, phrase: Size, lesson: Size) -> Bool {
+  @slots[phrase].lesson is none and @slots[phrase].load.is_within(@room[lesson])
+}
+
+pub fn Draft.add(edit self, phrase: Size, lesson: Size) {
+  require @can_add(phrase, lesson)
+
+  for hit in @brief.hits[phrase] {
+    if @counts[lesson][hit.target] == 0 { @lessons_with[hit.target] += 1 }
+    @counts[lesson][hit.target] += hit.count
+  }
+
+  @room[lesson] = @room[lesson].minus(@slots[phrase].load)
+  @slots[phrase].lesson = lesson
+}
+
+pub fn Draft.remove(edit self, phrase: Size) {
+  lesson = @slots[phrase].lesson else panic("only a phrase that's in a lesson is removed")
+  for hit in @brief.hits[phrase] {
+    @counts[lesson][hit.target] -= hit.count
+    if @counts[lesson][hit.target] == 0 { @lessons_with[hit.target] -= 1 }
+  }
+
+  @room[lesson] = @room[lesson].plus(@slots[phrase].load)
+  @slots[phrase].lesson = none
+}
+
+pub fn Draft.phrases_in(self, lesson: Size) -> List<Size> {
+  var phrases = List<Size>()
+  for phrase, slot in @slots {
+    if slot.lesson == lesson { phrases.push(phrase) }
+  }
+
+  phrases
+}
+
+// The phrases from `first` up to, but not including, `end`.
+pub data Excerpt { first: Size, end: Size, load: Load }
+
+// Whether the excerpt is an unbroken run of whole phrases, and its load is theirs.
+pub spec fn is_passage(brief: Brief, excerpt: Excerpt) -> Bool {
+  excerpt.first < excerpt.end <= brief.phrases.size
+    and (every at in excerpt.first + 1..excerpt.end { brief.phrases[at].follows_on })
+    and excerpt.load.ms == brief.phrases[excerpt.first..excerpt.end].sum(phrase => phrase.load.ms)
+    and excerpt.load.effort
+      == brief.phrases[excerpt.first..excerpt.end].sum(phrase => phrase.load.effort)
+}
+
+// Joins a lesson's neighboring phrases into excerpts, in the order of the score.
+pub fn Draft.excerpts(self, lesson: Size) -> List<Excerpt> {
+  require lesson < @room.size
+  claim every excerpt in result { is_passage(@brief, excerpt) }
+  claim every excerpt in result {
+    excerpt.end == excerpt.first + 1 or excerpt.load.ms <= @brief.longest_ms
+  }
+
+  // The lesson is within its limits.
+  claim result.sum(excerpt => excerpt.load.ms) <= @brief.limits[lesson].ms
+  claim result.sum(excerpt => excerpt.load.effort) <= @brief.limits[lesson].effort
+
+  // No phrase is in two of its excerpts, or belongs to another lesson.
+  claim every i in 1..result.size { result[i - 1].end <= result[i].first }
+  claim every excerpt in result {
+    every at in excerpt.first..excerpt.end { @lesson_of(at) == lesson }
+  }
+
+  var excerpts = List<Excerpt>()
+  for at, slot in @slots {
+    invariant excerpts.sum(excerpt => excerpt.load.ms) == ms_in(@slots[..at], lesson)
+    invariant excerpts.sum(excerpt => excerpt.load.effort) == effort_in(@slots[..at], lesson)
+    invariant every excerpt in excerpts { excerpt.end <= at }
+
+    if slot.lesson != lesson { continue }
+
+    if excerpts.last() is some(last)
+        and last.end == at
+        and @brief.phrases[at].follows_on
+        and slot.load.ms <= @brief.longest_ms - last.load.ms {
+      longer = Excerpt { first: last.first, end: at + 1, load: last.load.plus(slot.load) }
+      excerpts[excerpts.size - 1] = longer
+    } else {
+      excerpts.push(Excerpt { first: at, end: at + 1, load: slot.load })
+    }
+  }
+
+  excerpts
+}

@@ -1,0 +1,18 @@
+// Small briefs for the other modules' tests.
+import ./brief { Brief }
+import ./load { Amount, Load }
+import ./role
+import ./targets
+
+pub fn limit(seconds: Amount, effort: Amount) -> Load { Load { ms: seconds * 1000, effort } }
+
+// Each phrase is "seconds,effort,sounds", or "" for a break. Each target is "sounds,lessons".
+pub fn brief_of(phrases: [Str], wanted: [Str], limits: [Load], longest_seconds: Int = 30) -> Brief {
+  rows = phrases.map(phrase => if phrase.is_empty() { "" } else { "Aria,{phrase}" })
+  Brief(
+    role.read("scene,seconds,effort,sounds\n" + rows.join("\n")),
+    targets.read("target,lessons\n" + wanted.join("\n")),
+    copy limits,
+    longest_seconds * 1000,
+  )
+}
