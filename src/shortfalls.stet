@@ -1,0 +1,89 @@
+// Which targets the finished lessons leave short, and why. This reads the transcriptions again, and
+// trusts none of the searches' own counts.
+import ./brief { Brief }
+import ./course { Course }
+import ./draft { Excerpt }
+import ./role { Phrase }
+import ./targets { Target }
+import ./transcription { occurrences, stands_at }
+
+spec fn is_sung_in(phrase: Phrase, target: Target) -> Bool {
+  any start in 0..phrase.sounds.symbols.size {
+    stands_at(phrase.sounds.symbols, target.symbols, start)
+  }
+}
+
+spec fn is_taught_in(phrases: [Phrase], lesson: [Excerpt], target: Target) -> Bool {
+  any excerpt in lesson {
+    any at in excerpt.first..excerpt.end { at < phrases.size and is_sung_in(phrases[at], target) }
+  }
+}
+
+pub spec fn lessons_teaching(course: Course, target: Target) -> Int {
+  course.lessons.count(lesson => is_taught_in(course.brief.phrases, lesson, target))
+}
+
+fn phrase_has(phrase: Phrase, target: Target) -> Bool {
+  claim result == is_sung_in(phrase, target)
+
+  not occurrences(phrase.sounds.symbols, target.symbols).is_empty()
+}
+
+fn lesson_has(phrases: [Phrase], lesson: [Excerpt], target: Target) -> Bool {
+  claim result == is_taught_in(phrases, lesson, target)
+
+  for excerpt in lesson {
+    for at in excerpt.first..excerpt.end {
+      if phrase_has(phrases[at], target) { return true }
+    }
+  }
+
+  false
+}
+
+// The positions of the lessons that a target appears in.
+pub fn appearances(course: Course, target: Target) -> List<Int> {
+  claim result.size == lessons_teaching(course, target)
+
+  var found = List<Int>()
+  for at, lesson in course.lessons {
+    if lesson_has(course.brief.phrases, lesson, target) { found.push(at) }
+  }
+
+  found
+}
+
+pub data Shortfall { target: Size, lessons_given: Int }
+
+pub fn of(course: Course) -> List<Shortfall> {
+  // Each target appears in the requested number of lessons, or is reported short.
+  claim every at, target in course.brief.targets {
+    lessons_teaching(course, target) >= target.lessons or result.any(short => short.target == at)
+  }
+
+  // No other target is reported, and the number given is the true one.
+  claim every short in result {
+    short.target < course.brief.targets.size
+      and short.lessons_given == lessons_teaching(course, course.brief.targets[short.target])
+      and short.lessons_given < course.brief.targets[short.target].lessons
+  }
+
+  var shortfalls = List<Shortfall>()
+  for at, target in course.brief.targets {
+    lessons_given = appearances(course, target).size
+    if lessons_given < target.lessons { shortfalls.push(Shortfall { target: at, lessons_given }) }
+  }
+
+  shortfalls
+}
+
+pub type Cause = absent | too_few_lessons | too_few_phrases | too_taxing | competition
+
+// The tightest of the things that hold a target back.
+pub fn Shortfall.cause(self, brief: Brief) -> Cause {
+  phrase_count = brief.sources[@target].size
+  if phrase_count == 0 { return :absent }
+  if @lessons_given == phrase_count { return :too_few_phrases }
+  if @lessons_given == brief.limits.size { return :too_few_lessons }
+  if @lessons_given == brief.supply(@target) { :too_taxing } else { :competition }
+}
