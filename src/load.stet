@@ -17,10 +17,19 @@ pub fn Load.minus(self, part: Load) -> Load {
 
 type Thousandths = Decimal(3)
 
+// What the readers below accept, for messages.
+pub const time_format = "a number above 0 with at most 3 decimals"
+pub const effort_format = "a whole number from 0 up"
+
 // Reads a number of seconds above 0, such as 4.5, as milliseconds.
 pub fn read_seconds(text: Str) -> Amount? {
   ms = (try Thousandths.read(text)).units
   if ms > 0 { ms } else { none }
+}
+
+// Reads a number of minutes above 0 as milliseconds.
+pub fn read_minutes(text: Str) -> Amount? {
+  Amount.of(try (try read_seconds(text)).checked_mul(60))
 }
 
 // Reads a whole number from 0 up.
@@ -28,5 +37,6 @@ pub fn read_effort(text: Str) -> Amount? { Amount.of(try text.to_int()) }
 
 expect read_seconds("4.5") == 4500 and read_seconds("0.001") == 1
 expect read_seconds(each("0", "-1", "1.0005", "1e99", "1:30", "")) is none
+expect read_minutes("1.5") == 90_000 and read_minutes("9e15") is none
 expect read_effort("0") == 0 and read_effort("12") == 12
 expect read_effort(each("-1", "2.5", "high", "")) is none

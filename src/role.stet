@@ -31,8 +31,8 @@ fn read_phrase(row: Row, previous: read Phrase?) -> Phrase {
     scene = previous?.scene else fail row.mistake("\"scene\" is empty")
   }
 
-  ms = row.number_in("seconds", "a number above 0 with at most 3 decimals", load.read_seconds)
-  effort = row.number_in("effort", "a whole number from 0 up", load.read_effort)
+  ms = row.number_in("seconds", load.time_format, load.read_seconds)
+  effort = row.number_in("effort", load.effort_format, load.read_effort)
   Phrase {
     row: row.number,
     follows_on: previous is some(above) and above.scene == scene and above.row + 1 == row.number,

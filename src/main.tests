@@ -1,0 +1,100 @@
+// These tests run the real main on a simulated machine.
+import server/scenarios { CommandResult, run_command, write_file }
+
+const role_file = """
+  scene,bar,seconds,effort,sounds,words
+  Aria,3,4.5,2,ɪ ç / f yː l / ɛ s,Ich fühl es
+  ,5,3,1,ʊ n t,und
+
+  ,9,61,3,ˈʃ p ʁ ɪ ç t / n ɪ ç t,spricht nicht
+  """
+
+const targets_file = "target,lessons\nç,2\nç t,1\nyː,2\nø,1\n"
+
+fn with_tool(scene: fn()) {
+  files = [("role.csv", role_file), ("targets.csv", targets_file)]
+  scenarios.run(main, autostart: false, files: files.map(x => (x.0, x.1.bytes)), scene)
+}
+
+fn run_with(options: Str) -> CommandResult { run_command("role.csv targets.csv {options}") }
+
+fn refusal(message: Str) -> CommandResult {
+  CommandResult { exit_code: 2, stderr: "diction: {message}\n" }
+}
+
+test "prints the sheets, the summary and the short targets" with scenarios {
+  expected = """
+    Lesson 1 of 2
+    =============
+    Singing time 0:04.5 of 0:30, effort 2 of 5
+    Targets: [ç] ×1, [yː] ×1
+
+    1. Aria, from bar 3 (row 2)
+       0:04.5, effort 2. Targets: [ç] ×1, [yː] ×1
+         Ich fühl es
+           ɪ [ç] / f [yː] l / ɛ s
+
+
+    Lesson 2 of 2
+    =============
+    Singing time 1:01 of 2:00, effort 3 of 5
+    Targets: [ç] ×2, [ç t] ×2
+
+    1. Aria, from bar 9 (row 5)
+       1:01, effort 3. Targets: [ç] ×2, [ç t] ×2
+         spricht nicht
+           ˈʃ p ʁ ɪ [ç t] / n ɪ [ç t]
+
+
+    Summary
+    =======
+    Target  Asked  Given  Times sung  In lessons
+    [ç]         2      2           3  1 2
+    [ç t]       1      1           2  2
+    [yː]        2      1           1  1
+    [ø]         1      0           0  none
+
+
+    Short
+    =====
+    [yː] is in 1 of 2 lessons. The role has it in only 1 phrase.
+    [ø] is in 0 of 1 lesson. The role never has it.
+
+    """
+
+  with_tool(() => {
+    expect run_with("--lessons 2 --minutes 0.5,2 --effort 5") == CommandResult { stdout: expected }
+  })
+}
+
+test "there are six lessons by default, and one with nothing in it says so" with scenarios {
+  with_tool(() => {
+    write_file("targets.csv", "target,lessons\nç,2")
+    printed = run_with("--minutes 2 --effort 5").stdout
+    expect printed.contains("Lesson 6 of 6\n=============\nNo passage with a target is left")
+    expect printed.ends_with("\nEvery target is in as many lessons as requested.\n")
+  })
+}
+
+test "a wrong option is refused" with scenarios {
+  with_tool(() => {
+    expect run_with("--minutes 1,5 --effort 5")
+      == refusal("--minutes has 2 values, but --lessons is 6")
+    expect run_with("--minutes 0 --effort 5")
+      == refusal(`--minutes has to be a number above 0 with at most 3 decimals, and not "0"`)
+    expect run_with("--minutes 1 --effort 5,x")
+      == refusal(`--effort has to be a whole number from 0 up, and not "x"`)
+    expect run_with("--minutes 1 --effort 5 --longest 0")
+      == refusal("--longest has to be a number above 0 with at most 3 decimals")
+    expect run_with(each("--minutes 1", "--minutes 1 --effort 5 --lessons 0")).exit_code == 2
+  })
+}
+
+test "a mistake in a file names the file" with scenarios {
+  with_tool(() => {
+    expect run_command("x targets.csv --minutes 1 --effort 5")
+      == refusal("x: no such file or folder")
+    expect run_command("targets.csv role.csv --minutes 1 --effort 5")
+      == refusal(`targets.csv: the first row has no heading "scene"`)
+  })
+}

@@ -1,0 +1,128 @@
+// The printed lesson sheets, and the summary that follows them.
+import unicode
+import ./brief { Brief }
+import ./course { Course }
+import ./draft { Excerpt }
+import ./load { Amount }
+import ./role { Phrase }
+import ./shortfalls { Shortfall }
+import ./transcription { Span, occurrences }
+
+pub fn render(course: Course) -> Text {
+  var sections = List<Text>()
+  for lesson in 0..course.lessons.size { sections.push(lesson_sheet(course, lesson)) }
+  sections.push(summary(course))
+  sections.push(short_list(course))
+  sections.join("\n\n")
+}
+
+fn heading(title: Str) -> Text { "{title}\n{"=".repeat(title.size)}\n" }
+
+fn clock(ms: Amount) -> Text {
+  whole = "{ms / 60_000}:{(ms / 1000 % 60).zero_pad(2)}"
+  "{whole}.{(ms % 1000).zero_pad(3)}".without_trailing_zeros()
+}
+
+fn lesson_sheet(course: Course, lesson: Size) -> Text {
+  brief = course.brief
+  excerpts = course.lessons[lesson]
+  limit = brief.limits[lesson]
+  var sheet = heading("Lesson {lesson + 1} of {course.lessons.size}")
+  if excerpts.is_empty() {
+    return sheet + "No passage with a target is left that fits.\n"
+  }
+
+  ms = excerpts.sum(excerpt => excerpt.load.ms)
+  effort = excerpts.sum(excerpt => excerpt.load.effort)
+  sheet.add("Singing time {clock(ms)} of {clock(limit.ms)}, effort {effort} of {limit.effort}\n")
+  sheet.add("Targets: {tally(brief, excerpts)}\n")
+  for at, excerpt in excerpts {
+    phrases = brief.phrases[excerpt.first..excerpt.end]
+    sheet.add("\n{at + 1}. {place(phrases)}\n")
+    sheet.add("   {clock(excerpt.load.ms)}, effort {excerpt.load.effort}. ")
+    sheet.add("Targets: {tally(brief, [excerpt])}\n")
+    for phrase in phrases {
+      if not phrase.words.is_empty() { sheet.add("     {phrase.words}\n") }
+      sheet.add("       {marked(brief, phrase)}\n")
+    }
+  }
+
+  sheet
+}
+
+fn place(phrases: [Phrase]) -> Text {
+  first = phrases[0]
+  bar = if first.bar.is_empty() { "" } else { ", from bar {first.bar}" }
+  last_row = phrases[phrases.size - 1].row
+  rows = if phrases.size == 1 { "row {first.row}" } else { "rows {first.row}-{last_row}" }
+  "{first.scene}{bar} ({rows})"
+}
+
+fn marked(brief: Brief, phrase: Phrase) -> Text {
+  var spans = List<Span>()
+  for target in brief.targets {
+    for start in occurrences(phrase.sounds.symbols, target.symbols) {
+      spans.push(Span { start, end: start + target.symbols.size })
+    }
+  }
+
+  phrase.sounds.marked(spans)
+}
+
+fn times_sung(brief: Brief, excerpts: [Excerpt], symbols: [Text]) -> Int {
+  excerpts.sum(excerpt => {
+    phrases = brief.phrases[excerpt.first..excerpt.end]
+    phrases.sum(phrase => occurrences(phrase.sounds.symbols, symbols).size)
+  })
+}
+
+fn tally(brief: Brief, excerpts: [Excerpt]) -> Text {
+  var parts = List<Text>()
+  for target in brief.targets {
+    count = times_sung(brief, excerpts, target.symbols)
+    if count > 0 { parts.push("[{target.name()}] ×{count}") }
+  }
+
+  parts.join(", ")
+}
+
+fn summary(course: Course) -> Text {
+  var rows: List<List<Text>> = [["Target", "Asked", "Given", "Times sung", "In lessons"]]
+  for target in course.brief.targets {
+    lessons = shortfalls.appearances(course, target)
+    times = course.lessons.sum(excerpts => times_sung(course.brief, excerpts, target.symbols))
+    numbers = if lessons.is_empty() { "none" } else { lessons.map(at => "{at + 1}").join(" ") }
+    rows.push(["[{target.name()}]", "{target.lessons}", "{lessons.size}", "{times}", numbers])
+  }
+
+  heading("Summary") + unicode.format_table(rows, [:left, :right, :right, :right])
+}
+
+fn short_list(course: Course) -> Text {
+  found = shortfalls.of(course)
+  if found.is_empty() { return "Every target is in as many lessons as requested.\n" }
+
+  var text = heading("Short")
+  for short in found {
+    target = course.brief.targets[short.target]
+    asked = target.lessons.with_noun("lesson", "lessons")
+    text.add("[{target.name()}] is in {short.lessons_given} of {asked}. ")
+    text.add("{explanation(course.brief, short)}\n")
+  }
+
+  text
+}
+
+fn explanation(brief: Brief, short: Shortfall) -> Text {
+  phrases = brief.sources[short.target].size.with_noun("phrase", "phrases")
+  match short.cause(brief) {
+    :absent => "The role never has it."
+    :too_few_lessons => "The course has only {brief.limits.size.with_noun("lesson", "lessons")}."
+    :too_few_phrases => "The role has it in only {phrases}."
+    :too_taxing => "The role has it in {phrases}, but no more can fit a lesson's limits."
+    :competition => {
+      alone = brief.supply(short.target)
+      "On its own it could be in {alone}, but it competes with the other targets."
+    }
+  }
+}
