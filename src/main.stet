@@ -5,6 +5,7 @@ import system
 import ./brief { Brief }
 import ./course { Course }
 import ./coverage
+import ./enrich
 import ./load { Amount, Load }
 import ./role
 import ./sheets
@@ -79,7 +80,8 @@ fn main() -> u8 {
     return io.report(2, "diction: {system.unquoted_line(mistake.message)}")
   }
 
-  draft = coverage.first_draft(brief)
+  var draft = coverage.first_draft(brief)
+  enrich.fill(edit draft)
   io.with_stdout(add => add(sheets.render(Course.of(draft)))) catch e {
     return io.report(3, "diction: the sheets are incomplete: {e}")
   }
