@@ -9,12 +9,32 @@ data Offer { first: Size, end: Size, score: F64 }
 
 // The lessons take turns, from the emptiest, until none has room for another passage.
 pub fn fill(edit draft: Draft) {
+  for lesson in 0..draft.room.size {
+    if draft.phrases_in(lesson).is_empty() and not add_best(edit draft, lesson, 1) {
+      borrow_phrase(edit draft, lesson)
+    }
+  }
+
   var open = List.filled_by(draft.room.size, lesson => Size(lesson))
   open.sort_by(lesson => draft.phrases_in(lesson).size)
   while not open.is_empty() {
-    // In a small role, one long passage could leave a later lesson with nothing.
+    // In a small role, one long passage could use up what the other lessons need.
     fair_share = max(free_sources(draft) / open.size, 1)
     open.retain(lesson => add_best(edit draft, lesson, fair_share))
+  }
+}
+
+// Moves a phrase to an empty lesson from one that has others. No target loses a lesson by that.
+fn borrow_phrase(edit draft: Draft, empty_lesson: Size) {
+  for lesson in 0..draft.room.size {
+    phrases = draft.phrases_in(lesson)
+    if phrases.size < 2 { continue }
+    room = draft.room[empty_lesson]
+    at = phrases.find_where(phrase => draft.brief.phrases[phrase].load.is_within(room))
+      else continue
+    draft.remove(phrases[at])
+    draft.add(phrases[at], empty_lesson)
+    return
   }
 }
 

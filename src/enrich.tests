@@ -32,3 +32,11 @@ test "a long run is broken into short excerpts" {
   brief = brief_of(List.filled(5, "2,1,a"), ["a,1"], [limit(60, 60)], longest_seconds: 4)
   expect filled(brief) == [[0, 1, 3, 4]]
 }
+
+test "when the role runs out, a lesson that has several phrases gives one to an empty lesson" {
+  brief = brief_of(["1,1,a", "1,1,b"], ["a,1", "b,1"], List.filled(3, limit(60, 60)))
+  var draft = Draft(brief)
+  for phrase in [0, 1] { draft.add(phrase, 0) }
+  fill(edit draft)
+  expect [0, 1, 2].map(lesson => draft.phrases_in(lesson)) == [[1], [0], []]
+}
