@@ -1,6 +1,7 @@
 // The finished lessons. Only a Course is ever printed, so its claims hold of every sheet.
 import ./brief { Brief }
-import ./draft { Draft, Excerpt, is_passage }
+import ./crowding
+import ./draft { Draft, Excerpt, is_passage, times_set }
 
 pub type Course { pub readonly brief: read Brief, pub readonly lessons: List<List<Excerpt>> }
   claim @lessons.size == @brief.limits.size
@@ -17,27 +18,22 @@ pub type Course { pub readonly brief: read Brief, pub readonly lessons: List<Lis
   }
 
   // No phrase is set twice, in one lesson or in two.
-  claim every lesson in @lessons { has_no_repeats(lesson) }
-  claim every i in 0..@lessons.size {
-    every j in 0..i { share_nothing(@lessons[i], @lessons[j]) }
+  claim every phrase in 0..@brief.phrases.size {
+    @lessons.sum(lesson => times_set(lesson, phrase)) <= 1
   }
-
-spec fn are_apart(a: Excerpt, b: Excerpt) -> Bool { a.end <= b.first or b.end <= a.first }
-
-spec fn has_no_repeats(lesson: [Excerpt]) -> Bool {
-  every i in 0..lesson.size {
-    every j in 0..i { are_apart(lesson[i], lesson[j]) }
-  }
-}
-
-spec fn share_nothing(one: [Excerpt], other: [Excerpt]) -> Bool {
-  every a in one {
-    every b in other { are_apart(a, b) }
-  }
-}
 
 pub fn Course.of(draft: Draft) -> Course {
   var lessons = List<List<Excerpt>>()
-  for lesson in 0..draft.brief.limits.size { lessons.push(draft.excerpts(lesson)) }
+  for lesson in 0..draft.brief.limits.size {
+    invariant every phrase in 0..draft.brief.phrases.size {
+      lessons.sum(done => times_set(done, phrase))
+        == if draft.lesson_of(phrase) is some(owner) and owner < lesson { 1 } else { 0 }
+    }
+
+    var excerpts = draft.excerpts(lesson)
+    excerpts.sort_by(excerpt => crowding.of(draft.brief, [excerpt]))
+    lessons.push(excerpts)
+  }
+
   Course { brief: draft.brief, lessons }
 }

@@ -89,6 +89,10 @@ pub spec fn is_passage(brief: Brief, excerpt: Excerpt) -> Bool {
       == brief.phrases[excerpt.first..excerpt.end].sum(phrase => phrase.load.effort)
 }
 
+pub spec fn times_set(excerpts: [Excerpt], phrase: Int) -> Int {
+  excerpts.count(excerpt => excerpt.first <= phrase < excerpt.end)
+}
+
 // Joins a lesson's neighboring phrases into excerpts, in the order of the score.
 pub fn Draft.excerpts(self, lesson: Size) -> List<Excerpt> {
   require lesson < @room.size
@@ -101,10 +105,9 @@ pub fn Draft.excerpts(self, lesson: Size) -> List<Excerpt> {
   claim result.sum(excerpt => excerpt.load.ms) <= @brief.limits[lesson].ms
   claim result.sum(excerpt => excerpt.load.effort) <= @brief.limits[lesson].effort
 
-  // No phrase is in two of its excerpts, or belongs to another lesson.
-  claim every i in 1..result.size { result[i - 1].end <= result[i].first }
-  claim every excerpt in result {
-    every at in excerpt.first..excerpt.end { @lesson_of(at) == lesson }
+  // Each of the lesson's phrases is in one excerpt, and no other phrase is in any.
+  claim every phrase in 0..@brief.phrases.size {
+    times_set(result, phrase) == if @lesson_of(phrase) == lesson { 1 } else { 0 }
   }
 
   var excerpts = List<Excerpt>()
@@ -112,6 +115,10 @@ pub fn Draft.excerpts(self, lesson: Size) -> List<Excerpt> {
     invariant excerpts.sum(excerpt => excerpt.load.ms) == ms_in(@slots[..at], lesson)
     invariant excerpts.sum(excerpt => excerpt.load.effort) == effort_in(@slots[..at], lesson)
     invariant every excerpt in excerpts { excerpt.end <= at }
+    invariant every phrase in 0..@slots.size {
+      times_set(excerpts, phrase)
+        == if phrase < at and @lesson_of(phrase) == lesson { 1 } else { 0 }
+    }
 
     if slot.lesson != lesson { continue }
 

@@ -5,6 +5,7 @@ import system
 import ./brief { Brief }
 import ./course { Course }
 import ./coverage
+import ./crowding
 import ./enrich
 import ./load { Amount, Load }
 import ./role
@@ -82,6 +83,7 @@ fn main() -> u8 {
 
   var draft = coverage.first_draft(brief)
   enrich.fill(edit draft)
+  crowding.order_lessons(edit draft)
   io.with_stdout(add => add(sheets.render(Course.of(draft)))) catch e {
     return io.report(3, "diction: the sheets are incomplete: {e}")
   }

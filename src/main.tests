@@ -28,6 +28,7 @@ test "prints the sheets, the summary and the short targets" with scenarios {
     =============
     Singing time 0:04.5 of 0:30, effort 2 of 5
     Targets: [ç] ×1, [yː] ×1
+    Different targets per excerpt: 2.0
 
     1. Aria, from bar 3 (row 2)
        0:04.5, effort 2. Targets: [ç] ×1, [yː] ×1
@@ -39,6 +40,7 @@ test "prints the sheets, the summary and the short targets" with scenarios {
     =============
     Singing time 1:01 of 2:00, effort 3 of 5
     Targets: [ç] ×2, [ç t] ×2
+    Different targets per excerpt: 2.0
 
     1. Aria, from bar 9 (row 5)
        1:01, effort 3. Targets: [ç] ×2, [ç t] ×2

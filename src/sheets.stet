@@ -2,6 +2,7 @@
 import unicode
 import ./brief { Brief }
 import ./course { Course }
+import ./crowding
 import ./draft { Excerpt }
 import ./load { Amount }
 import ./role { Phrase }
@@ -36,6 +37,7 @@ fn lesson_sheet(course: Course, lesson: Size) -> Text {
   effort = excerpts.sum(excerpt => excerpt.load.effort)
   sheet.add("Singing time {clock(ms)} of {clock(limit.ms)}, effort {effort} of {limit.effort}\n")
   sheet.add("Targets: {tally(brief, excerpts)}\n")
+  sheet.add("Different targets per excerpt: {crowding.of(brief, excerpts).0.to_fixed(1)}\n")
   for at, excerpt in excerpts {
     phrases = brief.phrases[excerpt.first..excerpt.end]
     sheet.add("\n{at + 1}. {place(phrases)}\n")
