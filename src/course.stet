@@ -22,7 +22,7 @@ pub type Course { pub readonly brief: read Brief, pub readonly lessons: List<Lis
     @lessons.sum(lesson => times_set(lesson, phrase)) <= 1
   }
 
-pub fn Course.of(draft: Draft) -> Course {
+pub fn Course.of(take draft: Draft) -> Course {
   var lessons = List<List<Excerpt>>()
   for lesson in 0..draft.brief.limits.size {
     invariant every phrase in 0..draft.brief.phrases.size {

@@ -1,10 +1,35 @@
 // Gets each target into its requested number of lessons. This works with single phrases, since
 // whatever a plan of longer excerpts covers, its phrases cover too.
+import random
 import ./appeal { Addition }
 import ./brief { Brief }
 import ./draft { Draft }
 
-fn is_short(draft: Draft, target: Size) -> Bool {
+// How well a plan covers the targets. Having each target at all comes before having one more often.
+pub data Score { targets: Int = 0, lessons: Int = 0 }
+
+pub Score is Ordered
+
+// Adds a target that's in this many of the lessons that it asked for.
+pub fn Score.count(edit self, lessons: Int) {
+  if lessons > 0 { @targets += 1 }
+  @lessons += lessons
+}
+
+pub fn score(draft: Draft) -> Score {
+  var total = Score {}
+  for at, target in draft.brief.targets { total.count(min(draft.lessons_with[at], target.lessons)) }
+  total
+}
+
+// No plan can score more than this.
+pub fn ceiling(brief: Brief) -> Score {
+  var total = Score {}
+  for target in 0..brief.targets.size { total.count(brief.supply(target)) }
+  total
+}
+
+pub fn is_short(draft: Draft, target: Size) -> Bool {
   draft.lessons_with[target] < draft.brief.targets[target].lessons
 }
 
@@ -17,9 +42,9 @@ fn serve(edit draft: Draft, target: Size, rank: fn(Draft, Size, Size) -> F64) ->
     if counts[target] > 0 { continue }
     for phrase in draft.brief.sources[target] {
       if not draft.can_add(phrase, lesson) { continue }
-      score = rank(draft, phrase, lesson)
-      if best is some((top, _, _)) and top >= score { continue }
-      best = (score, phrase, lesson)
+      merit = rank(draft, phrase, lesson)
+      if best is some((top, _, _)) and top >= merit { continue }
+      best = (merit, phrase, lesson)
     }
   }
 
@@ -48,4 +73,58 @@ pub fn first_draft(brief: Brief) -> Draft {
   order.sort_by(target => brief.sources[target].size)
   serve_in_turns(edit draft, order, suitability)
   draft
+}
+
+// The short targets that a phrase would bring to a lesson, for each share of the lesson it takes.
+pub fn thrift(draft: Draft, phrase: Size, lesson: Size) -> F64 {
+  brought = draft.brief.hits[phrase].count(hit => {
+    draft.counts[lesson][hit.target] == 0 and is_short(draft, hit.target)
+  })
+
+  F64(brought) / appeal.share(draft.brief.phrases[phrase].load, draft.brief.limits[lesson])
+}
+
+// A plan that covers as much but leaves more room is a step toward one that covers more.
+fn promise(draft: Draft) -> F64 {
+  covered = score(draft)
+  var room = 0.0
+  for lesson, limit in draft.brief.limits { room += appeal.share(draft.room[lesson], limit) }
+  F64(covered.targets + covered.lessons) + room
+}
+
+fn placed_phrases(draft: Draft) -> List<Size> {
+  var placed = List<Size>()
+  for phrase in 0..draft.brief.phrases.size {
+    if draft.lesson_of(phrase) is not none { placed.push(phrase) }
+  }
+
+  placed
+}
+
+// Takes out a few phrases at random, and serves the short targets again with some noise.
+fn shake(edit draft: Draft, edit rng: random.Rng) {
+  for phrase in rng.sample(placed_phrases(draft), 1 + rng.below(4)) { draft.remove(phrase) }
+
+  var order = List.filled_by(draft.brief.targets.size, target => Size(target))
+  rng.shuffle(edit order)
+  serve_in_turns(edit draft, order, (now, phrase, lesson) => {
+    thrift(now, phrase, lesson) * (0.5 + rng.float())
+  })
+}
+
+// Looks for a plan that scores more, by simulated annealing. The seed is fixed, so the same files
+// always give the same sheets.
+pub fn improve(edit best: Draft, rounds: Int) {
+  goal = ceiling(best.brief)
+  var current = best, rng = random.new(1)
+  for round in 0..rounds {
+    if score(best) == goal { return }
+
+    var trial = current
+    shake(edit trial, edit rng)
+    if score(trial) > score(best) { best = copy trial }
+
+    temperature = 0.3 * F64(rounds - round) / F64(rounds)
+    if rng.float() < ((promise(trial) - promise(current)) / temperature).exp() { current = trial }
+  }
 }

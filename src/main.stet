@@ -3,11 +3,8 @@ import cli
 import io
 import system
 import ./brief { Brief }
-import ./course { Course }
-import ./coverage
-import ./crowding
-import ./enrich
 import ./load { Amount, Load }
+import ./planner
 import ./role
 import ./sheets
 import ./spreadsheet { Mistake }
@@ -81,10 +78,8 @@ fn main() -> u8 {
     return io.report(2, "diction: {system.unquoted_line(mistake.message)}")
   }
 
-  var draft = coverage.first_draft(brief)
-  enrich.fill(edit draft)
-  crowding.order_lessons(edit draft)
-  io.with_stdout(add => add(sheets.render(Course.of(draft)))) catch e {
+  plan = planner.plan(brief)
+  io.with_stdout(add => add(sheets.render(plan))) catch e {
     return io.report(3, "diction: the sheets are incomplete: {e}")
   }
 

@@ -5,15 +5,17 @@ import ./course { Course }
 import ./crowding
 import ./draft { Excerpt }
 import ./load { Amount }
+import ./planner { Plan }
 import ./role { Phrase }
 import ./shortfalls { Shortfall }
 import ./transcription { Span, occurrences }
 
-pub fn render(course: Course) -> Text {
+pub fn render(plan: Plan) -> Text {
+  course = plan.course
   var sections = List<Text>()
   for lesson in 0..course.lessons.size { sections.push(lesson_sheet(course, lesson)) }
   sections.push(summary(course))
-  sections.push(short_list(course))
+  sections.push(short_list(course, plan.is_best))
   sections.join("\n\n")
 }
 
@@ -100,7 +102,7 @@ fn summary(course: Course) -> Text {
   heading("Summary") + unicode.format_table(rows, [:left, :right, :right, :right])
 }
 
-fn short_list(course: Course) -> Text {
+fn short_list(course: Course, is_best: Bool) -> Text {
   found = shortfalls.of(course)
   if found.is_empty() { return "Every target is in as many lessons as requested.\n" }
 
@@ -110,6 +112,16 @@ fn short_list(course: Course) -> Text {
     asked = target.lessons.with_noun("lesson", "lessons")
     text.add("[{target.name()}] is in {short.lessons_given} of {asked}. ")
     text.add("{explanation(course.brief, short)}\n")
+  }
+
+  if found.any(short => short.cause(course.brief) == :competition) {
+    text.add(
+      if is_best {
+        "\nNo plan within these limits covers the targets better overall.\n"
+      } else {
+        "\nThe search stopped before it had tried every plan, so a better one may exist.\n"
+      }
+    )
   }
 
   text
