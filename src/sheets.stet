@@ -130,7 +130,7 @@ fn short_list(course: Course, is_best: Bool) -> Text {
 fn explanation(brief: Brief, short: Shortfall) -> Text {
   phrases = brief.sources[short.target].size.with_noun("phrase", "phrases")
   match short.cause(brief) {
-    :absent => "The role never has it."
+    :absent => "The role never has it.{near_miss(brief, short.target)}"
     :too_few_lessons => "The course has only {brief.limits.size.with_noun("lesson", "lessons")}."
     :too_few_phrases => "The role has it in only {phrases}."
     :too_taxing => "The role has it in {phrases}, but no more can fit a lesson's limits."
@@ -139,4 +139,12 @@ fn explanation(brief: Brief, short: Shortfall) -> Text {
       "On its own it could be in {alone}, but it competes with the other targets."
     }
   }
+}
+
+// Points out a likely slip, such as a transcription with no spaces between its symbols.
+fn near_miss(brief: Brief, target: Size) -> Text {
+  letters = brief.targets[target].symbols.join("")
+  phrase =
+    brief.phrases.first_where(each => each.sounds.symbols.join("").contains(letters)) else return ""
+  " Its letters are in row {phrase.row}, but not as these whole symbols."
 }

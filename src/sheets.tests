@@ -1,0 +1,34 @@
+import ./planner
+import ./samples { brief_of, limit }
+
+fn printed(phrases: [Str], wanted: [Str], lessons: Size = 1) -> Text {
+  render(planner.plan(brief_of(phrases, wanted, List.filled(lessons, limit(60, 9)))))
+}
+
+expect [0, 10_000, 59_999, 60_000, 600_250].map(ms => clock(ms))
+  == ["0:00", "0:10", "0:59.999", "1:00", "10:00.25"]
+
+test "an excerpt of several phrases names its rows, and counts overlapping targets" {
+  expect printed(["1,1,a a a", "2,2,aː a"], ["a a,1", "a,1"]).contains("""
+    1. Aria (rows 2-3)
+       0:03, effort 3. Targets: [a a] ×2, [a] ×4
+           [a a a]
+           aː [a]
+    """)
+}
+
+test "a target that's only there as letters gets a hint" {
+  expect printed(["1,1,x", "1,1,nɪçt", "1,1,t ʃ"], ["ç,1", "tʃ,1"]).ends_with("""
+    [ç] is in 0 of 1 lesson. The role never has it. Its letters are in row 3, but not as these whole symbols.
+    [tʃ] is in 0 of 1 lesson. The role never has it. Its letters are in row 4, but not as these whole symbols.
+
+    """)
+}
+
+test "the limits and the number of lessons are named as causes" {
+  expect printed(["1,1,a b", "1,1,a", "1,1,a", "61,1,b"], ["a,3", "b,2"], lessons: 2).ends_with("""
+    [a] is in 2 of 3 lessons. The course has only 2 lessons.
+    [b] is in 1 of 2 lessons. The role has it in 2 phrases, but no more can fit a lesson's limits.
+
+    """)
+}
