@@ -100,3 +100,30 @@ test "a mistake in a file names the file" with scenarios {
       == refusal(`targets.csv: the first row has no heading "scene"`)
   })
 }
+
+test "the largest numbers that can be read don't overflow" with scenarios {
+  most = Int.max_value()
+  huge = "A,{most / 1000},{most},a\n"
+  with_tool(() => {
+    write_file("role.csv", "scene,seconds,effort,sounds\n{huge}A,{most / 2000},{most},a\n{huge}")
+    write_file("targets.csv", "target,lessons\na,{most}\nb,{most}")
+    run = run_with("--minutes {most / 60_000} --effort {most} --longest {most / 1000}")
+    expect run.exit_code == 0
+    expect run.stdout.contains("[a] is in 1 of {most.with_commas()} lessons.")
+  })
+}
+
+test "a damaged role is planned or refused" (position: u16, new_byte: u8?) with scenarios {
+  var damaged = copy role_file.bytes
+  at = Int(position) % damaged.size
+  if new_byte is some(byte) { damaged[at] = byte } else { damaged.truncate(at) }
+  with_tool(() => {
+    write_file("role.csv", damaged)
+    run = run_with("--minutes 2 --effort 5")
+    if run.exit_code == 0 {
+      expect run.stderr == "" and run.stdout.contains("Summary")
+    } else {
+      expect run.exit_code == 2 and run.stdout == "" and run.stderr.contains("role.csv")
+    }
+  })
+}
