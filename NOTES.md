@@ -17,3 +17,20 @@
 4. Each target is in as many separate lessons as I asked for, or I'm told that it's short.
 5. I'm never told that nothing better is possible when a better plan exists.
 6. The work goes from isolated difficulties to crowded ones.
+   With unequal limits, the order of the lessons gives way to rule 1.
+
+## Other rules
+- Occurrences may overlap, so `a a` is in `a a a` twice. Targets that overlap share one pair of
+  brackets on the sheet, and each is still counted.
+- An accent matches whether it's typed as one character or two. Nothing else is folded, so `g` and
+  the IPA's `ɡ` are different symbols.
+- A transcription with a square bracket or an invisible character is refused, and so is a target
+  that's listed twice.
+- Seconds and minutes are above 0, with a decimal point and at most three decimals.
+- A target that asks for more lessons than there are is reported short, and isn't refused.
+- An excerpt begins and ends on a phrase with a target, but may bridge one that has none.
+- Among excerpts or lessons with equally many different targets, the denser goes later.
+- Meeting the requests comes before isolation, so under tight limits even the first lesson may be
+  crowded.
+- If the role runs out, a lesson stays empty, and its sheet says so.
+- The same files and options always give the same sheets.

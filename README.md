@@ -1,4 +1,87 @@
 # Diction lesson excerpts
 
 A command that chooses short passages from an opera role to exercise a singer's troublesome sounds,
-and arranges them into lessons that spare the voice.
+and arranges them into lessons that spare the voice. It prints lesson sheets with the targets
+marked, and lists any target that it can't supply often enough.
+
+    stet build
+    tmp/main example/tamino.csv example/targets.csv --minutes 0.75 --effort 24
+
+The example is part of Tamino's role in *Die Zauberflöte*, with rough lengths and ratings. It prints
+six sheets, of which this is the top of the first and the end of the report:
+
+    Lesson 1 of 6
+    =============
+    Singing time 0:41.5 of 0:45, effort 24 of 24
+    Targets: [ç] ×5, [x] ×2, [ʏ] ×2, [øː] ×1, [p͡f] ×1, [ç t] ×1, [ʃ p r] ×1
+    Different targets per excerpt: 1.1
+
+    1. No. 3 Aria (row 9)
+       0:08, effort 4. Targets: [øː] ×1
+         Dies Bildnis ist bezaubernd schön,
+           d iː s / ˈb ɪ l t n ɪ s / ɪ s t / b ə ˈt͡s aʊ b ɐ n t / ʃ [øː] n
+    …
+    Short
+    =====
+    [ʃ p r] is in 1 of 2 lessons. The role has it in only 1 phrase.
+
+| Option | Meaning |
+|-|-|
+| `--minutes 2.5` | The most singing time in a lesson, with each excerpt sung once. Required. |
+| `--effort 40` | The most that a lesson's effort ratings may add up to. Required. |
+| `--lessons 6` | How many lessons there are, from 1 to 1,000. Six by default. |
+| `--longest 30` | The most seconds that phrases are joined up to. A longer phrase can still stand alone. |
+
+To give each lesson its own limit, list them: `--minutes 0.5,0.5,0.5,1,1,1`. The exit code is 0 when
+the sheets are printed, even if a target is short, 2 for a mistake in the options or files, and 3 if
+the output couldn't be written.
+
+## The two files
+Both are CSV in UTF-8, with headings in the first row. Commas, semicolons or tabs may separate the
+cells, and other columns are ignored.
+
+**The role** has a row for each phrase, in the order of the score.
+
+| Column | What it holds |
+|-|-|
+| `scene` | A name. An empty cell continues the scene above. |
+| `seconds` | The phrase's length, such as `4.5`. |
+| `effort` | A whole number from 0 up, on any scale that you like. |
+| `sounds` | The transcription, **with a space between symbols**: `ɪ ç / f yː l`. |
+| `words`, `bar` | Optional, and only printed. |
+
+An excerpt never crosses a change of scene or a blank row, so leave a blank row where someone else
+sings.
+
+**The targets** have the columns `target`, a symbol or a sequence such as `ç t`, and `lessons`, the
+least number of separate lessons that it should be in.
+
+A symbol is matched whole, so `e` isn't found in `eː`, nor `t` in `t͡s`. The marks `/ . , ˈ ˌ ‿` are
+printed but aren't sounds, and a sequence runs across them. It doesn't run from one phrase into the
+next, or across a pause that you write as a symbol of its own, such as `|`.
+
+## How it chooses
+1. It gets each target into its lessons, and uses no phrase twice. If they can't all be met, it
+   tries to give every target one lesson, and then to meet as many requests as it can. This search
+   is bounded, and the report says if it stopped while a better plan might still exist.
+2. It fills the room that's left with the passages that give most practice for their time and
+   effort. It looks for lone targets for the first lesson, and many together for the last.
+3. It orders each lesson's excerpts by how many different targets they have, and the lessons by
+   their average. Lessons with different limits only change places if each fits the other's.
+
+## What's proved, and what's tested
+Proved, for the role and limits as they were read:
+- A target is found wherever its whole symbols stand in a row in a phrase, once, and nowhere else.
+- Every excerpt is an unbroken run of whole phrases, and no phrase is set twice.
+- No lesson exceeds its minutes or its effort limit. This rests on a check that's made each time a
+  phrase is added to a lesson.
+- A target is on the short list exactly when it's in fewer lessons than requested, and the list has
+  the true number.
+
+Only tested:
+- Reading the files, which includes splitting symbols and finding the breaks between scenes.
+- Printing the sheets, with their marks and totals. A script checks them for a role of 3,000
+  phrases, which takes a few seconds at most to plan.
+- That the search finds the best coverage, and is right when it says that none is better. It's
+  compared with trying every plan, on small roles.
+- The reasons given for short targets, the choice of rich passages, and their order.
