@@ -25,6 +25,10 @@ pub fn Brief.new(
   take limits: List<Load>,
   longest_ms: Amount,
 ) -> Brief {
+  // The claims about a course are about the role, targets and limits that the coach gave.
+  claim result.phrases == old phrases and result.targets == old targets
+  claim result.limits == old limits and result.longest_ms == longest_ms
+
   var hits = List.filled(phrases.size, List<Hit>())
   var sources = List.filled(targets.size, List<Size>())
   for at, phrase in phrases {
