@@ -1,6 +1,6 @@
 // All that the coach asks for, and an index of where the role has each target.
 import ./load { Amount, Load }
-import ./role { Phrase }
+import ./role { Phrase, are_linked }
 import ./targets { Target }
 import ./transcription
 
@@ -18,6 +18,7 @@ pub type Brief {
   pub readonly most_targets: Int,          // the most different targets in one phrase
   pub readonly typical: Load,              // the phrases' median length and median effort
 }
+  claim are_linked(@phrases)
 
 pub fn Brief.new(
   take phrases: List<Phrase>,
@@ -25,6 +26,8 @@ pub fn Brief.new(
   take limits: List<Load>,
   longest_ms: Amount,
 ) -> Brief {
+  proved require are_linked(phrases)
+
   // The claims about a course are about the role, targets and limits that the coach gave.
   claim result.phrases == old phrases and result.targets == old targets
   claim result.limits == old limits and result.longest_ms == longest_ms

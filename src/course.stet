@@ -12,7 +12,7 @@ pub type Course { pub readonly brief: read Brief, pub readonly lessons: List<Lis
       and lesson.sum(excerpt => excerpt.load.effort) <= @brief.limits[at].effort
   }
 
-  // Excerpts are unbroken runs of whole phrases.
+  // Excerpts are unbroken runs of whole phrases from one scene.
   claim every lesson in @lessons {
     every excerpt in lesson { is_passage(@brief, excerpt) }
   }

@@ -80,10 +80,13 @@ pub fn Draft.phrases_in(self, lesson: Size) -> List<Size> {
 // The phrases from `first` up to, but not including, `end`.
 pub data Excerpt { first: Size, end: Size, load: Load }
 
-// Whether the excerpt is an unbroken run of whole phrases, and its load is theirs.
+// Whether the excerpt is whole phrases from consecutive rows of one scene, and its load is theirs.
 pub spec fn is_passage(brief: Brief, excerpt: Excerpt) -> Bool {
   excerpt.first < excerpt.end <= brief.phrases.size
-    and (every at in excerpt.first + 1..excerpt.end { brief.phrases[at].follows_on })
+    and (every at in excerpt.first..excerpt.end {
+      brief.phrases[at].scene == brief.phrases[excerpt.first].scene
+        and brief.phrases[at].row == brief.phrases[excerpt.first].row + (at - excerpt.first)
+    })
     and excerpt.load.ms == brief.phrases[excerpt.first..excerpt.end].sum(phrase => phrase.load.ms)
     and excerpt.load.effort
       == brief.phrases[excerpt.first..excerpt.end].sum(phrase => phrase.load.effort)

@@ -13,14 +13,50 @@ pub data Phrase {
   follows_on: Bool,  // whether an excerpt may run into this phrase from the one before
 }
 
+// A phrase follows on exactly when it's in the same scene as the one before, on the very next row.
+pub spec fn are_linked(phrases: [Phrase]) -> Bool {
+  every at, phrase in phrases {
+    phrase.follows_on
+      == (at > 0
+        and phrase.scene == phrases[at - 1].scene
+        and phrase.row == phrases[at - 1].row + 1)
+  }
+}
+
 pub fn read(text: Str) -> List<Phrase> {
+  claim if succeeds { are_linked(result) }
+
+  phrases = read_phrases(spreadsheet.rows(text, ["scene", "seconds", "effort", "sounds"]))
+  if phrases.is_empty() { fail Mistake { message: "there are no phrases" } }
+  phrases
+}
+
+fn read_phrases(rows: [Row]) -> List<Phrase> {
+  claim if succeeds { are_linked(result) }
+
+  // Each row gives one phrase, which has that row's number and scene.
+  claim if succeeds {
+    result.size == rows.size and every at, row in rows { result[at].row == row.number }
+  }
+
+  claim if succeeds {
+    every at, row in rows {
+      if row.text("scene") returns scene {
+        if scene.is_empty() {
+          at > 0 and result[at].scene == result[at - 1].scene
+        } else {
+          result[at].scene == scene
+        }
+      }
+    }
+  }
+
   var phrases = List<Phrase>()
-  for row in spreadsheet.rows(text, ["scene", "seconds", "effort", "sounds"]) {
+  for row in rows {
     phrase = read_phrase(row, phrases.last())
     phrases.push(phrase)
   }
 
-  if phrases.is_empty() { fail Mistake { message: "there are no phrases" } }
   phrases
 }
 
