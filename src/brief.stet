@@ -2,10 +2,48 @@
 import ./load { Amount, Load }
 import ./role { Phrase, are_linked }
 import ./targets { Target }
-import ./transcription
+import ./transcription { occurrences, stands_at, times_in }
 
 // A phrase has this target `count` times.
 pub data Hit { target: Size, count: Int }
+
+pub spec fn times_sung_in(phrase: Phrase, target: Target) -> Int {
+  times_in(phrase.sounds.symbols, target.symbols)
+}
+
+pub spec fn is_sung_in(phrase: Phrase, target: Target) -> Bool {
+  any start in 0..phrase.sounds.symbols.size {
+    stands_at(phrase.sounds.symbols, target.symbols, start)
+  }
+}
+
+// The hits are the targets that the phrase has, each once and with its true count.
+pub spec fn are_hits_of(hits: [Hit], phrase: Phrase, targets: [Target]) -> Bool {
+  (every hit in hits {
+    hit.target < targets.size
+      and hit.count == times_sung_in(phrase, targets[hit.target])
+      and hit.count > 0
+  })
+    and (every at, target in targets {
+      if is_sung_in(phrase, target) {
+        any hit in hits { hit.target == at }
+      }
+    })
+    and every i in 1..hits.size { hits[i - 1].target < hits[i].target }
+}
+
+pub spec fn phrases_having(phrases: [Phrase], target: Target) -> Int {
+  phrases.count(phrase => is_sung_in(phrase, target))
+}
+
+// The sources are the phrases that have the target, each once.
+pub spec fn are_sources_of(sources: [Size], target: Target, phrases: [Phrase]) -> Bool {
+  (every at in sources { at < phrases.size and is_sung_in(phrases[at], target) })
+    and (every at, phrase in phrases {
+      if is_sung_in(phrase, target) { sources.has(at) }
+    })
+    and sources.size == phrases_having(phrases, target)
+}
 
 // Phrases, targets and lessons are known everywhere by their positions in these lists.
 pub type Brief {
@@ -19,6 +57,9 @@ pub type Brief {
   pub readonly typical: Load,              // the phrases' median length and median effort
 }
   claim are_linked(@phrases)
+  claim @hits.size == @phrases.size and @sources.size == @targets.size
+  claim every at, phrase in @phrases { are_hits_of(@hits[at], phrase, @targets) }
+  claim every at, target in @targets { are_sources_of(@sources[at], target, @phrases) }
 
 pub fn Brief.new(
   take phrases: List<Phrase>,
@@ -35,8 +76,13 @@ pub fn Brief.new(
   var hits = List.filled(phrases.size, List<Hit>())
   var sources = List.filled(targets.size, List<Size>())
   for at, phrase in phrases {
+    invariant every done in 0..at { are_hits_of(hits[done], phrases[done], targets) }
+    invariant every later in at..phrases.size { hits[later].is_empty() }
+
     for target, wanted in targets {
-      count = transcription.occurrences(phrase.sounds.symbols, wanted.symbols).size
+      invariant are_hits_of(hits[at], phrase, targets[..target])
+
+      count = occurrences(phrase.sounds.symbols, wanted.symbols).size
       if count == 0 { continue }
       hits[at].push(Hit { target, count })
       sources[target].push(at)

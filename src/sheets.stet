@@ -1,6 +1,6 @@
 // The printed lesson sheets, and the summary that follows them.
 import unicode
-import ./brief { Brief }
+import ./brief { Brief, phrases_having }
 import ./course { Course }
 import ./crowding
 import ./draft { Excerpt }
@@ -128,6 +128,13 @@ fn short_list(course: Course, is_best: Bool) -> Text {
 }
 
 fn explanation(brief: Brief, short: Shortfall) -> Text {
+  require short.target < brief.targets.size
+  spec having = phrases_having(brief.phrases, brief.targets[short.target])
+  claim result.starts_with("The role never") == (having == 0)
+  claim if having > 0 and short.lessons_given == having {
+    result == "The role has it in only {having.with_noun("phrase", "phrases")}."
+  }
+
   phrases = brief.sources[short.target].size.with_noun("phrase", "phrases")
   match short.cause(brief) {
     :absent => "The role never has it.{near_miss(brief, short.target)}"

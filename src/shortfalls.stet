@@ -1,17 +1,11 @@
 // Which targets the finished lessons leave short, and why. This reads the transcriptions again, and
 // trusts none of the searches' own counts.
-import ./brief { Brief }
+import ./brief { Brief, is_sung_in, phrases_having }
 import ./course { Course }
 import ./draft { Excerpt }
 import ./role { Phrase }
 import ./targets { Target }
-import ./transcription { occurrences, stands_at }
-
-spec fn is_sung_in(phrase: Phrase, target: Target) -> Bool {
-  any start in 0..phrase.sounds.symbols.size {
-    stands_at(phrase.sounds.symbols, target.symbols, start)
-  }
-}
+import ./transcription { occurrences }
 
 spec fn is_taught_in(phrases: [Phrase], lesson: [Excerpt], target: Target) -> Bool {
   any excerpt in lesson {
@@ -81,6 +75,13 @@ pub type Cause = absent | too_few_lessons | too_few_phrases | too_taxing | compe
 
 // The tightest of the things that hold a target back.
 pub fn Shortfall.cause(self, brief: Brief) -> Cause {
+  require @target < brief.targets.size
+  spec target = brief.targets[@target]
+  claim (result == :absent) == every phrase in brief.phrases { not is_sung_in(phrase, target) }
+  claim (result == :too_few_phrases)
+    == (0 < @lessons_given and @lessons_given == phrases_having(brief.phrases, target))
+  claim if result == :too_few_lessons { @lessons_given == brief.limits.size }
+
   phrase_count = brief.sources[@target].size
   if phrase_count == 0 { return :absent }
   if @lessons_given == phrase_count { return :too_few_phrases }

@@ -47,6 +47,10 @@ pub spec fn stands_at(symbols: [Text], target: [Text], start: Int) -> Bool {
     and every i in 0..target.size { symbols[start + i] == target[i] }
 }
 
+pub spec fn times_in(symbols: [Text], target: [Text]) -> Int {
+  range_list(0, symbols.size).count(start => stands_at(symbols, target, start))
+}
+
 // Returns each place where the target starts. Occurrences may overlap.
 pub fn occurrences(symbols: [Text], target: [Text]) -> List<Int> {
   // None is invented, none is missed, and none is counted twice.
@@ -56,6 +60,7 @@ pub fn occurrences(symbols: [Text], target: [Text]) -> List<Int> {
   }
 
   claim every i in 1..result.size { result[i - 1] < result[i] }
+  claim result.size == times_in(symbols, target)
 
   var starts = List<Int>()
   for start in 0..symbols.size {
