@@ -22,6 +22,9 @@ pub type Course { pub readonly brief: read Brief, pub readonly lessons: List<Lis
     @lessons.sum(lesson => times_set(lesson, phrase)) <= 1
   }
 
+  // A lesson's excerpts go from few different targets to many.
+  claim every lesson in @lessons { crowding.is_in_order(@brief, lesson) }
+
 pub fn Course.of(take draft: Draft) -> Course {
   var lessons = List<List<Excerpt>>()
   for lesson in 0..draft.brief.limits.size {
@@ -31,7 +34,7 @@ pub fn Course.of(take draft: Draft) -> Course {
     }
 
     var excerpts = draft.excerpts(lesson)
-    excerpts.sort_by(excerpt => crowding.of(draft.brief, [excerpt]))
+    crowding.order_excerpts(draft.brief, edit excerpts)
     lessons.push(excerpts)
   }
 

@@ -1,27 +1,68 @@
 // How crowded an excerpt or a lesson is, and putting the lessons in that order.
-import ./brief { Brief }
+import ./brief { Brief, is_sung_in }
 import ./draft { Draft, Excerpt }
 
-// The average number of different targets in an excerpt, and then, to break ties, the occurrences
-// in each millisecond.
+pub spec fn targets_in(brief: Brief, excerpt: Excerpt) -> Int {
+  brief.targets.count(target => {
+    any at in excerpt.first..excerpt.end {
+      at < brief.phrases.size and is_sung_in(brief.phrases[at], target)
+    }
+  })
+}
+
+fn different_targets(brief: Brief, excerpt: Excerpt) -> Int {
+  require excerpt.first <= excerpt.end <= brief.phrases.size
+  claim result == targets_in(brief, excerpt)
+
+  var is_sung = List.filled(brief.targets.size, false)
+  for at in excerpt.first..excerpt.end {
+    invariant every target, wanted in brief.targets {
+      is_sung[target] == any done in excerpt.first..at { is_sung_in(brief.phrases[done], wanted) }
+    }
+
+    spec before = is_sung
+    for i, hit in brief.hits[at] {
+      invariant every target in 0..brief.targets.size {
+        is_sung[target] == (before[target] or any j in 0..i { brief.hits[at][j].target == target })
+      }
+
+      is_sung[hit.target] = true
+    }
+  }
+
+  is_sung.count(each => each)
+}
+
+// The occurrences of targets in each millisecond.
+fn density(brief: Brief, excerpts: [Excerpt]) -> F64 {
+  occurrences = excerpts.sum(excerpt => {
+    brief.hits[excerpt.first..excerpt.end].sum(hits => hits.sum(hit => hit.count))
+  })
+
+  F64(occurrences) / F64(excerpts.sum(excerpt => excerpt.load.ms))
+}
+
+// The average number of different targets in an excerpt, and then, to break ties, their density.
 pub fn of(brief: Brief, excerpts: [Excerpt]) -> (F64, F64) {
   require not excerpts.is_empty()
 
-  var different = 0, occurrences = 0, ms = 0
-  for excerpt in excerpts {
-    var targets = Set<Size>()
-    for hits in brief.hits[excerpt.first..excerpt.end] {
-      for hit in hits {
-        targets.add(hit.target)
-        occurrences += hit.count
-      }
-    }
+  different = excerpts.sum(excerpt => different_targets(brief, excerpt))
+  (F64(different) / F64(excerpts.size), density(brief, excerpts))
+}
 
-    different += targets.size
-    ms += excerpt.load.ms
+pub spec fn is_in_order(brief: Brief, excerpts: [Excerpt]) -> Bool {
+  every i in 1..excerpts.size {
+    targets_in(brief, excerpts[i - 1]) <= targets_in(brief, excerpts[i])
   }
+}
 
-  (F64(different) / F64(excerpts.size), F64(occurrences) / F64(ms))
+// Among excerpts with equally many different targets, the denser goes later.
+pub fn order_excerpts(brief: Brief, edit excerpts: List<Excerpt>) {
+  require every excerpt in excerpts { excerpt.first <= excerpt.end <= brief.phrases.size }
+  claim is_in_order(brief, excerpts) and is_permutation(excerpts, old excerpts)
+
+  excerpts.sort_by(excerpt => density(brief, [excerpt]))
+  excerpts.sort_by_int(excerpt => different_targets(brief, excerpt))
 }
 
 // Exchanges the contents of any two lessons that are out of order, if each fits the other's limits.
