@@ -1,6 +1,6 @@
 // The printed lesson sheets, and the summary that follows them.
 import unicode
-import ./brief { Brief, phrases_having }
+import ./brief { Brief, phrases_having, times_sung_in }
 import ./course { Course }
 import ./crowding
 import ./draft { Excerpt }
@@ -8,6 +8,7 @@ import ./load { Amount }
 import ./planner { Plan }
 import ./role { Phrase }
 import ./shortfalls { Shortfall }
+import ./targets { Target }
 import ./transcription { Span, occurrences }
 
 pub fn render(plan: Plan) -> Text {
@@ -73,17 +74,45 @@ fn marked(brief: Brief, phrase: Phrase) -> Text {
   phrase.sounds.marked(spans)
 }
 
-fn times_sung(brief: Brief, excerpts: [Excerpt], symbols: [Text]) -> Int {
+// How often the target's whole symbols stand in a row in the excerpts' phrases.
+spec fn true_count(phrases: [Phrase], excerpts: [Excerpt], target: Target) -> Int {
   excerpts.sum(excerpt => {
-    phrases = brief.phrases[excerpt.first..excerpt.end]
-    phrases.sum(phrase => occurrences(phrase.sounds.symbols, symbols).size)
+    if excerpt.first <= excerpt.end <= phrases.size {
+      phrases[excerpt.first..excerpt.end].sum(phrase => times_sung_in(phrase, target))
+    } else {
+      0
+    }
   })
 }
 
+fn times_sung(brief: Brief, excerpts: [Excerpt], target: Target) -> Int {
+  claim result == true_count(brief.phrases, excerpts, target)
+
+  var count = 0
+  for excerpt in excerpts {
+    for phrase in brief.phrases[excerpt.first..excerpt.end] {
+      count += occurrences(phrase.sounds.symbols, target.symbols).size
+    }
+  }
+
+  count
+}
+
+spec fn label(target: Target) -> [u8] { "[".bytes + target.symbols.join(" ") + "]" }
+
 fn tally(brief: Brief, excerpts: [Excerpt]) -> Text {
+  // It lists each target that's sung, with its true count, and no other.
+  claim result
+    == brief.targets
+      .filter(target => true_count(brief.phrases, excerpts, target) > 0)
+      .map(
+        target => label(target) + " ×" + signed_decimal(true_count(brief.phrases, excerpts, target))
+      )
+      .join(", ")
+
   var parts = List<Text>()
   for target in brief.targets {
-    count = times_sung(brief, excerpts, target.symbols)
+    count = times_sung(brief, excerpts, target)
     if count > 0 { parts.push("[{target.name()}] ×{count}") }
   }
 
@@ -92,14 +121,23 @@ fn tally(brief: Brief, excerpts: [Excerpt]) -> Text {
 
 fn summary(course: Course) -> Text {
   var rows: List<List<Text>> = [["Target", "Asked", "Given", "Times sung", "In lessons"]]
-  for target in course.brief.targets {
-    lessons = shortfalls.appearances(course, target)
-    times = course.lessons.sum(excerpts => times_sung(course.brief, excerpts, target.symbols))
-    numbers = if lessons.is_empty() { "none" } else { lessons.map(at => "{at + 1}").join(" ") }
-    rows.push(["[{target.name()}]", "{target.lessons}", "{lessons.size}", "{times}", numbers])
-  }
-
+  for target in course.brief.targets { rows.push(summary_row(course, target)) }
   heading("Summary") + unicode.format_table(rows, [:left, :right, :right, :right])
+}
+
+fn summary_row(course: Course, target: Target) -> List<Text> {
+  claim result.size == 5 and result[0] == label(target)
+  claim result[1] == signed_decimal(target.lessons)
+  claim result[2] == signed_decimal(shortfalls.lessons_teaching(course, target))
+  claim result[3] == signed_decimal(
+    course.lessons.sum(lesson => true_count(course.brief.phrases, lesson, target))
+  )
+
+  lessons = shortfalls.appearances(course, target)
+  var times = 0
+  for excerpts in course.lessons { times += times_sung(course.brief, excerpts, target) }
+  numbers = if lessons.is_empty() { "none" } else { lessons.map(at => "{at + 1}").join(" ") }
+  ["[{target.name()}]", "{target.lessons}", "{lessons.size}", "{times}", numbers]
 }
 
 fn short_list(course: Course, is_best: Bool) -> Text {

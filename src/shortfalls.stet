@@ -38,6 +38,9 @@ fn lesson_has(phrases: [Phrase], lesson: [Excerpt], target: Target) -> Bool {
 // The positions of the lessons that a target appears in.
 pub fn appearances(course: Course, target: Target) -> List<Int> {
   claim result.size == lessons_teaching(course, target)
+  claim every at, lesson in course.lessons {
+    result.has(at) == is_taught_in(course.brief.phrases, lesson, target)
+  }
 
   var found = List<Int>()
   for at, lesson in course.lessons {
