@@ -9,7 +9,7 @@ import ./planner { Plan }
 import ./role { Phrase }
 import ./shortfalls { Shortfall }
 import ./targets { Target }
-import ./transcription { Span, occurrences }
+import ./transcription { Span, occurrences, stands_at, with_brackets }
 
 pub fn render(plan: Plan) -> Text {
   course = plan.course
@@ -63,15 +63,40 @@ fn place(phrases: [Phrase]) -> Text {
   "{first.scene}{bar} ({rows})"
 }
 
-fn marked(brief: Brief, phrase: Phrase) -> Text {
+fn spans_in(phrase: Phrase, targets: [Target]) -> List<Span> {
+  // Every occurrence of a target has a span, and there are no others.
+  spec symbols = phrase.sounds.symbols
+  claim every target in targets {
+    every start in 0..symbols.size {
+      if stands_at(symbols, target.symbols, start) {
+        any span in result {
+          span.start == start and span.end == start + target.symbols.size
+        }
+      }
+    }
+  }
+
+  claim every span in result {
+    any target in targets {
+      stands_at(symbols, target.symbols, span.start)
+        and span.end == span.start + target.symbols.size
+    }
+  }
+
   var spans = List<Span>()
-  for target in brief.targets {
+  for target in targets {
     for start in occurrences(phrase.sounds.symbols, target.symbols) {
       spans.push(Span { start, end: start + target.symbols.size })
     }
   }
 
-  phrase.sounds.marked(spans)
+  spans
+}
+
+fn marked(brief: Brief, phrase: Phrase) -> Text {
+  claim result == with_brackets(phrase.sounds, spans_in(phrase, brief.targets))
+
+  phrase.sounds.marked(spans_in(phrase, brief.targets))
 }
 
 // How often the target's whole symbols stand in a row in the excerpts' phrases.
