@@ -17,6 +17,13 @@ pub type Course { pub readonly brief: read Brief, pub readonly lessons: List<Lis
     every excerpt in lesson { is_passage(@brief, excerpt) }
   }
 
+  // Only a phrase that stands alone may be longer than --longest.
+  claim every lesson in @lessons {
+    every excerpt in lesson {
+      excerpt.end == excerpt.first + 1 or excerpt.load.ms <= @brief.longest_ms
+    }
+  }
+
   // No phrase is set twice, in one lesson or in two.
   claim every phrase in 0..@brief.phrases.size {
     @lessons.sum(lesson => times_set(lesson, phrase)) <= 1
@@ -26,6 +33,15 @@ pub type Course { pub readonly brief: read Brief, pub readonly lessons: List<Lis
   claim every lesson in @lessons { crowding.is_in_order(@brief, lesson) }
 
 pub fn Course.of(take draft: Draft) -> Course {
+  claim identical(result.brief, (old draft).brief)
+
+  // Each phrase is in the lesson that the draft gave it, and in no other.
+  claim every at, lesson in result.lessons {
+    every phrase in 0..result.brief.phrases.size {
+      times_set(lesson, phrase) == if (old draft).lesson_of(phrase) == at { 1 } else { 0 }
+    }
+  }
+
   var lessons = List<List<Excerpt>>()
   for lesson in 0..draft.brief.limits.size {
     invariant every phrase in 0..draft.brief.phrases.size {

@@ -15,6 +15,8 @@ data Move { phrase: Size, lesson: Size }
 // Replaces `best` if it finds a better plan. Returns true if no plan is better than the result, and
 // false if it ran out of steps.
 pub fn settle(edit best: Draft, steps: Int) -> Bool {
+  claim identical(best.brief, (old best).brief)
+
   brief = best.brief
   if coverage.score(best) == coverage.ceiling(brief) { return true }
 
@@ -28,6 +30,9 @@ pub fn settle(edit best: Draft, steps: Int) -> Bool {
 // Tries the plans that add to the draft. Each move is first made and then barred, which between
 // them covers every case. Returns false if the steps ran out.
 fn Search.explore(edit self) -> Bool {
+  claim identical(@draft.brief, (old @draft).brief)
+  claim identical(@best.brief, (old @best).brief) or identical(@best.brief, @draft.brief)
+
   if coverage.score(@draft) > coverage.score(@best) { @best = @draft }
 
   var tried = List<Move>()

@@ -32,6 +32,12 @@ Options is cli.Cli {
   longest as "--longest SECONDS"
 }
 
+// The part of an option that's meant for a lesson.
+spec fn value_for(written: Str, lesson: Int) -> Str {
+  parts = written.parts(',')
+  parts[if 0 <= lesson < parts.size { lesson } else { 0 }].trim()
+}
+
 // Reads an option that has one value for all the lessons, or one for each.
 fn per_lesson(
   option: Str,
@@ -40,8 +46,16 @@ fn per_lesson(
   expected: Str,
   parse: fn(Str) -> Amount?,
 ) -> List<Amount> {
+  claim if succeeds {
+    result.size == lessons
+      and every lesson, value in result { parse(value_for(written, lesson)) == value }
+  }
+
   var values = List<Amount>()
-  for part in written.split(',') {
+  for at, part in written.split(',').list() {
+    invariant values.size == at
+      and every done, value in values { parse(value_for(written, done)) == value }
+
     value = parse(part.trim())
       else fail Mistake { message: "{option} has to be {expected}, and not \"{part}\"" }
     values.push(value)
@@ -61,6 +75,36 @@ fn read_table<T: Owned>(file: cli.File, parse: fn(Str) -> T fails Mistake) -> T 
 }
 
 fn read_brief(options: Options) -> Brief {
+  // Each lesson has the limits that the options give it.
+  claim if succeeds {
+    result.limits.size == options.lessons
+      and load.read_seconds(options.longest) == result.longest_ms
+  }
+
+  claim if succeeds {
+    every lesson, limit in result.limits {
+      load.read_minutes(value_for(options.minutes, lesson)) == limit.ms
+        and load.read_effort(value_for(options.effort, lesson)) == limit.effort
+    }
+  }
+
+  // The phrases and the targets are all that was read from the two files.
+  claim if succeeds {
+    any role.read(text) returned phrases {
+      phrases == result.phrases and any io.read_text(path, _) returned contents {
+        path == options.role.path() and contents == text
+      }
+    }
+  }
+
+  claim if succeeds {
+    any targets.read(text) returned wanted {
+      wanted == result.targets and any io.read_text(path, _) returned contents {
+        path == options.targets.path() and contents == text
+      }
+    }
+  }
+
   count = options.lessons
   times = per_lesson("--minutes", options.minutes, count, load.time_format, load.read_minutes)
   efforts = per_lesson("--effort", options.effort, count, load.effort_format, load.read_effort)
@@ -73,6 +117,17 @@ fn read_brief(options: Options) -> Brief {
 }
 
 fn main() -> u8 {
+  // A run that succeeds prints just the sheets of a course for the brief that it read.
+  claim if result == 0 {
+    any cli.read<Options>(_, _, _, _, _) returned options {
+      any read_brief(given) returned brief {
+        identical(given, options) and any sheets.render(plan) returned text {
+          identical(plan.course.brief, brief) and io.printed() == text.bytes
+        }
+      }
+    }
+  }
+
   options = cli.read<Options>("diction") catch e { return cli.report(e) }
   brief = read_brief(options) catch mistake {
     return io.report(2, "diction: {system.unquoted_line(mistake.message)}")

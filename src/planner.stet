@@ -20,6 +20,8 @@ fn step_cost(brief: Brief) -> Int {
 pub data Plan { course: Course, is_best: Bool }
 
 pub fn plan(brief: Brief, work: Int = default_work) -> Plan {
+  claim identical(result.course.brief, brief)
+
   steps = work / step_cost(brief)
   var draft = coverage.first_draft(brief)
 
