@@ -29,7 +29,9 @@ pub spec fn are_hits_of(hits: [Hit], phrase: Phrase, targets: [Target]) -> Bool 
         any hit in hits { hit.target == at }
       }
     })
-    and every i in 1..hits.size { hits[i - 1].target < hits[i].target }
+    and every i, hit in hits {
+      every earlier in 0..i { hits[earlier].target < hit.target }
+    }
 }
 
 pub spec fn phrases_having(phrases: [Phrase], target: Target) -> Int {

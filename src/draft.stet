@@ -1,7 +1,9 @@
 // A plan in the making, which says which lesson each phrase is in. The searches can only change it
 // by `add` and `remove`, so none of them can overfill a lesson or set a phrase twice.
-import ./brief { Brief }
+import ./brief { Brief, times_sung_in }
 import ./load { Load }
+import ./role { Phrase }
+import ./targets { Target }
 
 type Slot { load: Load, lesson: Size? }
 
@@ -13,6 +15,38 @@ spec fn effort_in(slots: [Slot], lesson: Int) -> Int {
   slots.sum(slot => if slot.lesson == lesson { slot.load.effort } else { 0 })
 }
 
+spec fn times_at(slots: [Slot], phrases: [Phrase], lesson: Int, target: Target, at: Int) -> Int {
+  is_set = 0 <= at < min(slots.size, phrases.size) and slots[at].lesson == lesson
+  if is_set { times_sung_in(phrases[at], target) } else { 0 }
+}
+
+spec fn times_in(slots: [Slot], phrases: [Phrase], lesson: Int, target: Target) -> Int {
+  range_list(0, slots.size).sum(at => times_at(slots, phrases, lesson, target, at))
+}
+
+proof fn has_at_least(slots: [Slot], phrases: [Phrase], lesson: Size, target: Target, at: Size) {
+  require at < slots.size
+  claim times_in(slots, phrases, lesson, target) >= times_at(slots, phrases, lesson, target, at)
+}
+
+proof fn one_slot_changes(before: [Slot], after: [Slot], phrases: [Phrase], at: Size) {
+  require at < before.size and after.size == before.size
+  require every other, slot in before { other == at or after[other] == slot }
+  claim every lesson: Size {
+    every target: Target {
+      times_in(after, phrases, lesson, target) - times_at(after, phrases, lesson, target, at)
+        == times_in(before, phrases, lesson, target) - times_at(before, phrases, lesson, target, at)
+    }
+  } by {
+    sum_differs_at(
+      range_list(0, before.size),
+      at,
+      i => times_at(before, phrases, lesson, target, i),
+      i => times_at(after, phrases, lesson, target, i),
+    )
+  }
+}
+
 pub type Draft {
   pub readonly brief: read Brief,
   slots: List<Slot>,                     // one for each phrase
@@ -22,11 +56,26 @@ pub type Draft {
 }
   claim @slots.size == @brief.phrases.size and @room.size == @brief.limits.size
   claim every at, slot in @slots { slot.load == @brief.phrases[at].load }
+  claim every slot in @slots {
+    if slot.lesson is some(lesson) { lesson < @room.size }
+  }
 
   // A lesson's phrases and its room, which is never negative, add up to its limit.
   claim every lesson, room in @room {
     ms_in(@slots, lesson) + room.ms == @brief.limits[lesson].ms
       and effort_in(@slots, lesson) + room.effort == @brief.limits[lesson].effort
+  }
+
+  // The running counts, by which the searches judge a plan, never drift from its phrases.
+  claim @counts.size == @room.size and @lessons_with.size == @brief.targets.size
+  claim every lesson, counts in @counts {
+    counts.size == @brief.targets.size and every target, count in counts {
+      count == times_in(@slots, @brief.phrases, lesson, @brief.targets[target])
+    }
+  }
+
+  claim every target, lessons in @lessons_with {
+    lessons == @counts.count(counts => target < counts.size and counts[target] != 0)
   }
 
 pub fn Draft.new(brief: Brief) -> Draft {
@@ -48,24 +97,58 @@ pub fn Draft.can_add(self, phrase: Size, lesson: Size) -> Bool {
 pub fn Draft.add(edit self, phrase: Size, lesson: Size) {
   require @can_add(phrase, lesson)
 
-  for hit in @brief.hits[phrase] {
+  for i, hit in @brief.hits[phrase] {
+    invariant every other, counts in @counts {
+      every target, count in counts {
+        count
+          == (old @counts)[other][target]
+            + if other == lesson and @brief.hits[phrase][..i].any(done => done.target == target) {
+              times_sung_in(@brief.phrases[phrase], @brief.targets[target])
+            } else {
+              0
+            }
+      }
+    }
+
     if @counts[lesson][hit.target] == 0 { @lessons_with[hit.target] += 1 }
     @counts[lesson][hit.target] += hit.count
   }
 
   @room[lesson] = @room[lesson].minus(@slots[phrase].load)
   @slots[phrase].lesson = lesson
+  proof one_slot_changes(old @slots, @slots, @brief.phrases, phrase)
 }
 
 pub fn Draft.remove(edit self, phrase: Size) {
   lesson = @slots[phrase].lesson else panic("only a phrase that's in a lesson is removed")
-  for hit in @brief.hits[phrase] {
+  for i, hit in @brief.hits[phrase] {
+    invariant every other, counts in @counts {
+      every target, count in counts {
+        count
+          == (old @counts)[other][target]
+            - if other == lesson and @brief.hits[phrase][..i].any(done => done.target == target) {
+              times_sung_in(@brief.phrases[phrase], @brief.targets[target])
+            } else {
+              0
+            }
+      }
+    }
+
+    invariant every target, lessons in @lessons_with {
+      lessons == @counts.count(counts => target < counts.size and counts[target] != 0)
+    }
+
+    prove @counts[lesson][hit.target] > 0 by {
+      has_at_least(@slots, @brief.phrases, lesson, @brief.targets[hit.target], phrase)
+    }
+
     @counts[lesson][hit.target] -= hit.count
     if @counts[lesson][hit.target] == 0 { @lessons_with[hit.target] -= 1 }
   }
 
   @room[lesson] = @room[lesson].plus(@slots[phrase].load)
   @slots[phrase].lesson = none
+  proof one_slot_changes(old @slots, @slots, @brief.phrases, phrase)
 }
 
 pub fn Draft.phrases_in(self, lesson: Size) -> List<Size> {
