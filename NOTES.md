@@ -9,6 +9,10 @@
   each excerpt sung once.
 - **Is the requested number of lessons exact?** Taken as a least number, since a common sound turns
   up in passages that were chosen for another.
+- **May a lesson be cut down to keep the order?** Taken as no. With unequal limits, only whole
+  lessons are moved. So on the example, `--minutes 0.5,0.5,0.5,1,1,1 --effort 30` has a third lesson
+  with 3.0 different targets per excerpt before ones with 2.6 and 2.8, which are too long to go
+  third. A different choice of passages might avoid that dip.
 
 ## Rules that must always hold
 1. No lesson takes more minutes or more effort than I allowed it.
@@ -17,7 +21,8 @@
 4. Each target is in as many separate lessons as I asked for, or I'm told that it's short.
 5. I'm never told that nothing better is possible when a better plan exists.
 6. The work goes from isolated difficulties to crowded ones.
-   With unequal limits, the order of the lessons gives way to rule 1.
+   With unequal limits, the order of the lessons gives way to rule 1, but only where a limit forces
+   it: each lesson is the least crowded one that can stand there, given those before it.
 
 ## Other rules
 - Occurrences may overlap, so `a a` is in `a a a` twice. Targets that overlap share one pair of
@@ -32,5 +37,6 @@
 - Among excerpts or lessons with equally many different targets, the denser goes later.
 - Meeting the requests comes before isolation, so under tight limits even the first lesson may be
   crowded.
-- If the role runs out, a lesson stays empty, and its sheet says so.
+- If the role runs out, a lesson stays empty, and its sheet says so. It's ordered as if it were the
+  most crowded, but only moves to a place with the same limits.
 - The same files and options always give the same sheets.

@@ -67,7 +67,8 @@ next, or across a pause that you write as a symbol of its own, such as `|`.
 2. It fills the room that's left with the passages that give most practice for their time and
    effort. It looks for lone targets for the first lesson, and many together for the last.
 3. It orders each lesson's excerpts by how many different targets they have, and the lessons by
-   their average. Lessons with different limits only change places if each fits the other's.
+   their average. If the limits differ, each lesson is the least crowded one that can stand there
+   with all of them still fitting, so the average dips only if no order of these lessons avoids it.
 
 ## What's proved, and what's tested
 Proved, for the role and limits as they were read:

@@ -1,6 +1,8 @@
 // How crowded an excerpt or a lesson is, and putting the lessons in that order.
 import ./brief { Brief, is_sung_in }
 import ./draft { Draft, Excerpt }
+import ./load { Load }
+import ./placing
 
 pub spec fn targets_in(brief: Brief, excerpt: Excerpt) -> Int {
   brief.targets.count(target => {
@@ -65,20 +67,28 @@ pub fn order_excerpts(brief: Brief, edit excerpts: List<Excerpt>) {
   excerpts.sort_by_int(excerpt => different_targets(brief, excerpt))
 }
 
-// Exchanges the contents of any two lessons that are out of order, if each fits the other's limits.
+// Moves whole lessons, so that each is the least crowded one that can stand there, given those
+// before it, with all the others still within their limits.
 pub fn order_lessons(edit draft: Draft) {
-  var ranks = List.filled_by(draft.room.size, lesson => rank(draft, lesson))
-  var is_settled = false
-  while not is_settled {
-    is_settled = true
-    for early in 0..ranks.size {
-      for late in early + 1..ranks.size {
-        if ranks[early] <= ranks[late] or not can_exchange(draft, early, late) { continue }
-        exchange(edit draft, early, late)
-        ranks.swap(early, late)
-        is_settled = false
-      }
-    }
+  limits = draft.brief.limits
+  loads = List.filled_by(limits.size, lesson => limits[lesson].minus(draft.room[lesson]))
+  ranks = List.filled_by(limits.size, lesson => rank(draft, lesson))
+
+  var order = List.filled_by(limits.size, lesson => Size(lesson))
+  placing.sort(edit order, ranks.map(each => each.0), (lesson, place) => {
+    can_move(loads[lesson], limits[lesson], limits[place])
+  })
+
+  // Ties are broken afterward, since a choice between equals could block a move that mattered more.
+  averages = order.map(lesson => ranks[lesson].0)
+  placing.sort(edit order, ranks.map(each => each.1), (lesson, place) => {
+    ranks[lesson].0 == averages[place] and can_move(loads[lesson], limits[lesson], limits[place])
+  })
+
+  contents = order.map(lesson => draft.phrases_in(lesson))
+  for phrase in contents.join([]) { draft.remove(phrase) }
+  for place, phrases in contents {
+    for phrase in phrases { draft.add(phrase, place) }
   }
 }
 
@@ -88,20 +98,7 @@ fn rank(draft: Draft, lesson: Size) -> (F64, F64) {
   if excerpts.is_empty() { (F64.infinity(), 0.0) } else { of(draft.brief, excerpts) }
 }
 
-fn can_exchange(draft: Draft, early: Size, late: Size) -> Bool {
-  limits = draft.brief.limits
-  early_load = limits[early].minus(draft.room[early])
-  late_load = limits[late].minus(draft.room[late])
-
-  // An empty lesson keeps its limits, since its sheet says that nothing is left that fits them.
-  if early_load.ms == 0 { return limits[early] == limits[late] }
-  early_load.is_within(limits[late]) and late_load.is_within(limits[early])
-}
-
-fn exchange(edit draft: Draft, one: Size, other: Size) {
-  from_one = draft.phrases_in(one)
-  from_other = draft.phrases_in(other)
-  for phrase in from_one + from_other { draft.remove(phrase) }
-  for phrase in from_one { draft.add(phrase, other) }
-  for phrase in from_other { draft.add(phrase, one) }
+// An empty lesson keeps its limits, since its sheet says that nothing is left that fits them.
+fn can_move(load: Load, from: Load, to: Load) -> Bool {
+  if load.ms == 0 { from == to } else { load.is_within(to) }
 }

@@ -1,3 +1,4 @@
+import random
 import ./course { Course }
 import ./load { Load }
 import ./samples { brief_of, limit }
@@ -23,4 +24,70 @@ test "lessons go the same way, and an empty one goes last" {
 
 test "a lesson isn't moved to where it wouldn't fit" {
   expect ordered([0, 1, 2], [limit(9, 9), limit(4, 9), limit(3, 9)]) == [[0], [2], [1]]
+}
+
+// The order that lessons of one phrase each end up in, when phrase i starts in lesson i.
+fn arranged(rows: [Str], limits: [Load]) -> List<List<Size>> {
+  var draft = Draft(brief_of(rows, ["a,1", "b,1", "c,1"], limits))
+  for lesson in 0..min(rows.size, limits.size) {
+    if draft.can_add(lesson, lesson) { draft.add(lesson, lesson) }
+  }
+
+  order_lessons(edit draft)
+  List.filled_by(limits.size, lesson => draft.phrases_in(lesson))
+}
+
+test "three lessons move round, where no two could change places" {
+  rows = ["2,3,a b", "1,1,a b c", "3,1,a"]
+  expect arranged(rows, [limit(3, 3), limit(2, 3), limit(3, 2)]) == [[2], [0], [1]]
+}
+
+test "breaking a tie by density never costs a dip" {
+  // Only the denser of the two isolated lessons is too long for the second place.
+  rows = ["2,1,a a a a", "1,1,a b", "1,1,a"]
+  expect arranged(rows, [limit(2, 9), limit(1, 9), limit(2, 9)]) == [[0], [2], [1]]
+}
+
+test "an empty lesson only moves to a place with the same limits" {
+  rows = ["3,1,a", "1,1,a"]
+  expect arranged(rows, [limit(2, 9), limit(2, 9)]) == [[1], []]
+  expect arranged(rows, [limit(2, 9), limit(3, 9)]) == [[], [1]]
+}
+
+fn every_order(size: Size) -> List<List<Size>> {
+  var orders: List<List<Size>> = [[]]
+  for next in 0..size {
+    orders = orders.flat_map(order => List.filled_by(next + 1, at => {
+      var longer = copy order
+      longer.insert(at, next)
+      longer
+    }))
+  }
+
+  orders
+}
+
+test "the lessons are in the best order that fits, out of all that there are" (seed: u32) {
+  var rng = random.new(seed)
+  for _ in 0..10 {
+    count = 3 + rng.below(3)
+    loads = List.filled_by(count, _ => limit(1 + rng.below(3), rng.below(3)))
+    limits = loads.map(load => load.plus(limit(rng.below(3), rng.below(3))))
+    different = List.filled_by(count, _ => 1 + rng.below(3))
+    rows = List.filled_by(count, at => {
+      "{loads[at].ms / 1000},{loads[at].effort},{["a", "a b", "a b c"][different[at] - 1]}"
+    })
+
+    // Occurrences in six seconds, which is a whole number.
+    densities = List.filled_by(count, at => different[at] * 6000 / loads[at].ms)
+    fitting = every_order(count).filter(order => every at, phrase in order {
+      loads[phrase].ms <= limits[at].ms and loads[phrase].effort <= limits[at].effort
+    })
+
+    best =
+      fitting.map(order => (order.map(at => different[at]), order.map(at => densities[at]))).min()
+    found = arranged(rows.map(row => row[..]), limits).join([])
+    expect fitting.has(found)
+    expect (found.map(at => different[at]), found.map(at => densities[at])) == best
+  }
 }
