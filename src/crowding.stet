@@ -60,7 +60,7 @@ pub spec fn is_in_order(brief: Brief, excerpts: [Excerpt]) -> Bool {
 
 // Among excerpts with equally many different targets, the denser goes later.
 pub fn order_excerpts(brief: Brief, edit excerpts: List<Excerpt>) {
-  require every excerpt in excerpts { excerpt.first <= excerpt.end <= brief.phrases.size }
+  proved require every excerpt in excerpts { excerpt.first <= excerpt.end <= brief.phrases.size }
   claim is_in_order(brief, excerpts) and is_permutation(excerpts, old excerpts)
 
   excerpts.sort_by(excerpt => density(brief, [excerpt]))
