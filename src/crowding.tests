@@ -1,7 +1,7 @@
 import random
 import ./course { Course }
 import ./load { Load }
-import ./samples { brief_of, limit }
+import ./samples { brief_of, every_order, limit }
 
 const phrases: List<Text> = ["5,1,a b", "", "1,1,a a a", "", "2,1,a"]
 
@@ -52,19 +52,6 @@ test "an empty lesson only moves to a place with the same limits" {
   rows = ["3,1,a", "1,1,a"]
   expect arranged(rows, [limit(2, 9), limit(2, 9)]) == [[1], []]
   expect arranged(rows, [limit(2, 9), limit(3, 9)]) == [[], [1]]
-}
-
-fn every_order(size: Size) -> List<List<Size>> {
-  var orders: List<List<Size>> = [[]]
-  for next in 0..size {
-    orders = orders.flat_map(order => List.filled_by(next + 1, at => {
-      var longer = copy order
-      longer.insert(at, next)
-      longer
-    }))
-  }
-
-  orders
 }
 
 test "the lessons are in the best order that fits, out of all that there are" (seed: u32) {

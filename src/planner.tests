@@ -1,43 +1,78 @@
-// Compares the planner with a model that tries every way to give phrases to lessons.
+// Compares the planner with models that try every way to give phrases to lessons.
 import random
 import ./draft { Draft }
 import ./load { Load }
-import ./samples { brief_of, limit }
+import ./samples { brief_of, every_order, limit }
 import ./sheets
 
 const sounds: List<Text> = ["a", "b", "c", "d"]
 
-data Line { load: Load, sounds: List<Text> }
-data World { lines: List<Line>, wanted: List<Int>, limits: List<Load> }
+data Line { load: Load, sounds: List<Text>, is_after_break: Bool }
+data Wanted { sounds: List<Text>, lessons: Int }
+data World { lines: List<Line>, wanted: List<Wanted>, limits: List<Load> }
+
+fn Line.has(self, target: Wanted) -> Bool {
+  " {@sounds.join(" ")} ".contains(" {target.sounds.join(" ")} ")
+}
 
 // The limits are tight and often equal, since that's where the search has most to do.
-fn world_from(seed: u32) -> World {
-  var rng = random.new(seed)
-  lines = List.filled_by(3 + rng.below(4), _ => Line {
+fn draw_world(edit rng: random.Rng, phrases: Size, lessons: Size) -> World {
+  lines = List.filled_by(phrases, _ => Line {
     load: limit(1 + rng.below(4), rng.below(4)),
     sounds: List.filled_by(1 + rng.below(3), _ => ["a", "b", "c", "d", "x"][rng.below(5)]),
+    is_after_break: rng.chance(0.1),
   })
 
   usual = limit(2 + rng.below(6), 2 + rng.below(5))
-  limits = List.filled_by(1 + rng.below(3), _ => {
+  limits = List.filled_by(lessons, _ => {
     if rng.chance(0.7) { usual } else { limit(1 + rng.below(7), rng.below(7)) }
   })
 
-  World { lines, wanted: sounds.map(_ => 1 + rng.below(3)), limits }
+  // The sequences are taken from the role, or else they'd seldom be in it.
+  var targets: List<List<Text>> = sounds.map(sound => [sound])
+  for line in rng.sample(lines, rng.below(3)) {
+    if line.sounds.size > 1 {
+      targets.push_unique(copy line.sounds[..2 + rng.below(line.sounds.size - 1)])
+    }
+  }
+
+  wanted = targets.map(target => Wanted { sounds: target, lessons: 1 + rng.below(max(lessons, 3)) })
+  World { lines, wanted, limits }
+}
+
+fn small_world(seed: u32) -> World {
+  var rng = random.new(seed)
+  (phrases, lessons) = (3 + rng.below(4), 1 + rng.below(3))
+  draw_world(edit rng, phrases, lessons)
+}
+
+fn large_world(seed: u32) -> World {
+  var rng = random.new(seed)
+  (phrases, lessons) = (7 + rng.below(6), 2 + rng.below(5))
+  draw_world(edit rng, phrases, lessons)
 }
 
 fn World.brief(self) -> Brief {
-  rows = @lines.map(line => "{line.load.ms / 1000},{line.load.effort},{line.sounds.join(" ")}")
-  wanted = List.filled_by(sounds.size, at => "{sounds[at]},{@wanted[at]}")
+  var rows = List<Text>()
+  for line in @lines {
+    if line.is_after_break { rows.push("") }
+    rows.push("{line.load.ms / 1000},{line.load.effort},{line.sounds.join(" ")}")
+  }
+
+  wanted = @wanted.map(target => "{target.sounds.join(" ")},{target.lessons}")
   brief_of(rows.map(row => row[..]), wanted.map(row => row[..]), @limits, longest_seconds: 6)
 }
 
 // For each target, the lessons that have it, up to the number requested.
 fn World.given(self, lessons: [List<Int>]) -> List<Int> {
-  List.filled_by(sounds.size, target => {
-    having = lessons.count(lesson => lesson.any(at => @lines[at].sounds.has(sounds[target])))
-    min(having, @wanted[target])
+  @wanted.map(target => {
+    min(lessons.count(lesson => lesson.any(at => @lines[at].has(target))), target.lessons)
   })
+}
+
+fn World.fits(self, phrases: [Int], lesson: Size) -> Bool {
+  phrases.sum(at => @lines[at].load.ms) <= @limits[lesson].ms
+    and phrases.sum(at => @lines[at].load.effort) <= @limits[lesson].effort
 }
 
 fn worth(given: [Int]) -> (Int, Int) { (given.count(lessons => lessons > 0), given.sum()) }
@@ -51,15 +86,7 @@ fn World.every_outcome(self) -> List<List<Int>> {
     for at in 0..@lines.size { lessons[code / choices.pow(at) % choices].push(at) }
     _ = lessons.pop()  // These are the phrases that are left out.
 
-    var is_allowed = true
-    for at, lesson in lessons {
-      if lesson.sum(line => @lines[line].load.ms) > @limits[at].ms
-          or lesson.sum(line => @lines[line].load.effort) > @limits[at].effort {
-        is_allowed = false
-      }
-    }
-
-    if is_allowed { outcomes.push(@given(lessons)) }
+    if every at, lesson in lessons { @fits(lesson, at) } { outcomes.push(@given(lessons)) }
   }
 
   outcomes
@@ -71,37 +98,96 @@ fn phrases_by_lesson(course: Course) -> List<List<Int>> {
   }))
 }
 
-test "a small role gets the best coverage there is, and true supplies" (seed: u32) {
-  world = world_from(seed)
+// The same for a larger role, a lesson at a time. Plans that have used the same phrases and given
+// the targets the same are only kept once, and a lesson gets no phrase that adds no target to it.
+fn World.outcomes_by_lesson(self) -> List<List<Int>> {
+  var choices = List<(Int, List<Int>, List<Int>)>()
+  for bits in 0..1 << @lines.size {
+    phrases = List.filled_by(@lines.size, at => Int(at)).filter(at => (bits >> at) % 2 == 1)
+    if not any lesson in 0..@limits.size { @fits(phrases, lesson) } { continue }
+    brought = @given([phrases])
+    if phrases.all(at => @given([phrases.filter(other => other != at)]) != brought) {
+      choices.push((bits, phrases, brought))
+    }
+  }
+
+  var plans = Set.of([(0, List.filled(@wanted.size, 0))])
+  for lesson in 0..@limits.size {
+    fitting = choices.filter(((_, phrases, _)) => @fits(phrases, lesson))
+    for (used, given) in plans.keys() {
+      for (bits, _, brought) in fitting {
+        if (used & bits) != 0 { continue }
+        more = List.filled_by(given.size, at => min(given[at] + brought[at], @wanted[at].lessons))
+        plans.add((used | bits, more))
+      }
+    }
+  }
+
+  plans.map(((_, given)) => given)
+}
+
+fn World.worth_of(self, course: Course) -> (Int, Int) { worth(@given(phrases_by_lesson(course))) }
+
+fn expect_best_coverage(world: World, outcomes: [List<Int>]) {
   brief = world.brief()
-  outcomes = world.every_outcome()
-  best = try outcomes.map(given => worth(given)).max()
+  best = outcomes.map(given => worth(given)).max() else panic("doing nothing is a plan")
 
   planned = plan(brief)
-  expect planned.is_best and worth(world.given(phrases_by_lesson(planned.course))) == best
-  for target in 0..sounds.size {
+  expect planned.is_best and world.worth_of(planned.course) == best
+  for target in 0..world.wanted.size {
     expect brief.supply(target) == outcomes.map(given => given[target]).max()
   }
 
   // The exhaustive search gets there with no plan to start from, and never says so too soon.
-  for steps in [0, 1, 3, 10, 100_000] {
+  for steps in [0, 1, 3, 10, 30, 100_000] {
     var draft = Draft(brief)
     is_best = exhaustive.settle(edit draft, steps)
-    found = worth(world.given(phrases_by_lesson(Course.of(draft))))
-    expect if is_best { found == best } else { steps < 100_000 }
+    expect if is_best { world.worth_of(Course.of(draft)) == best } else { steps < 100_000 }
+  }
+
+  // Nor does the planner, whichever of its stages runs out of work.
+  for work in [0, 20_000, 300_000] {
+    hurried = plan(brief, work)
+    expect not hurried.is_best or world.worth_of(hurried.course) == best
   }
 }
 
-test "excerpts are compact, and go from isolated to crowded" (seed: u32) {
-  world = world_from(seed)
+test "a small role gets the best coverage there is, and true supplies" (seed: u32) {
+  world = small_world(seed)
+  outcomes = world.every_outcome()
+  expect_best_coverage(world, outcomes)
+  expect Set.of(world.outcomes_by_lesson()) == Set.of(outcomes)
+}
+
+test "so does a role of up to twelve phrases in up to six lessons" (seed: u32) {
+  set_time_limit(120s)
+  world = large_world(seed)
+  expect_best_coverage(world, world.outcomes_by_lesson())
+}
+
+// Whether the lessons could stand in this order. An empty one has to keep its limits.
+fn World.allows(self, lessons: [List<Int>], order: [Size]) -> Bool {
+  every place, lesson in order {
+    if lessons[lesson].is_empty() {
+      @limits[lesson] == @limits[place]
+    } else {
+      @fits(lessons[lesson], place)
+    }
+  }
+}
+
+test "excerpts are compact, and go from isolated to crowded" (seed: u32, is_large: Bool) {
+  world = if is_large { large_world(seed) } else { small_world(seed) }
   brief = world.brief()
+  course = plan(brief).course
   var averages = List<F64>()
-  for lesson in plan(brief).course.lessons {
+  for lesson in course.lessons {
     var counts = List<Int>()
     for excerpt in lesson {
       lines = world.lines[excerpt.first..excerpt.end]
-      for edge in [0, lines.size - 1] { expect lines[edge].sounds.any(sound => sound != "x") }
-      counts.push(sounds.count(sound => lines.any(line => line.sounds.has(sound))))
+      for edge in [0, lines.size - 1] { expect world.wanted.any(target => lines[edge].has(target)) }
+      expect not lines[1..].any(line => line.is_after_break)
+      counts.push(world.wanted.count(target => lines.any(line => line.has(target))))
     }
 
     expect counts.is_sorted()
@@ -110,6 +196,22 @@ test "excerpts are compact, and go from isolated to crowded" (seed: u32) {
 
   if world.limits.all(each => each == world.limits[0]) {
     for at in 1..averages.size { expect averages[at - 1] <= averages[at] }
+  }
+
+  // Whatever the limits, no other order that fits them would bring an easier lesson earlier.
+  lessons = phrases_by_lesson(course)
+  for order in every_order(lessons.size) {
+    expect averages <= order.map(lesson => averages[lesson]) or not world.allows(lessons, order)
+  }
+}
+
+test "a lesson is only empty if no phrase with a target is left that fits it" (seed: u32) {
+  world = large_world(seed)
+  brief = world.brief()
+  lessons = phrases_by_lesson(plan(brief).course)
+  for at, line in world.lines {
+    if lessons.join([]).has(at) or not world.wanted.any(target => line.has(target)) { continue }
+    for place, lesson in lessons { expect not lesson.is_empty() or not world.fits([at], place) }
   }
 }
 

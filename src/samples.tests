@@ -16,3 +16,16 @@ pub fn brief_of(phrases: [Str], wanted: [Str], limits: [Load], longest_seconds: 
     longest_seconds * 1000,
   )
 }
+
+pub fn every_order(size: Size) -> List<List<Size>> {
+  var orders: List<List<Size>> = [[]]
+  for next in 0..size {
+    orders = orders.flat_map(order => List.filled_by(next + 1, at => {
+      var longer = copy order
+      longer.insert(at, next)
+      longer
+    }))
+  }
+
+  orders
+}
