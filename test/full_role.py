@@ -1,110 +1,47 @@
 #!/usr/bin/env python3
-"""Runs the built program on a role as long as any in opera, and checks the printed sheets against
-the input files, with none of the program's own code."""
-import os
+"""Checks the sheets for a role as long as any in opera."""
 import random
-import re
-import subprocess
+
+from checker import Phrase, check_course, spans
 
 SYMBOLS = "a aː e eː ɛ i iː ɪ o ɔ u ʊ y ʏ ø ə ç x ʃ t t͡ʃ t͡s s n m l r k p p͡f b d v f".split()
 FIRST_ROW = 2
+MINUTE = 60_000
 
 rng = random.Random(1)
 weights = [1 / rank for rank in range(1, len(SYMBOLS) + 1)]
-role = [
-    {
-        "scene": f"Scene {at // 40}",
-        "seconds": rng.randint(2, 9),
-        "effort": rng.randint(1, 5),
-        "sounds": rng.choices(SYMBOLS, weights, k=rng.randint(8, 35)),
-    }
-    for at in range(3000)
-]
+role = []
+for at in range(3000):
+    ms, effort = 1000 * rng.randint(2, 9), rng.randint(1, 5)
+    sounds = rng.choices(SYMBOLS, weights, k=rng.randint(8, 35))
+    gaps = [""] + [" "] * (len(sounds) - 1) + [""]
+    role.append(Phrase(FIRST_ROW + at, f"Scene {at // 40}", ms, effort, sounds, gaps))
 names = SYMBOLS[14:] + [f"{a} {b}" for a, b in zip(SYMBOLS[10:], SYMBOLS[14:])] + ["ɔ ɔ", "ʒ"]
 targets = {name: rng.randint(2, 6) for name in names}
 
-with open("role.csv", "w", encoding="utf-8") as file:
-    file.write("scene,seconds,effort,sounds\n")
-    for p in role:
-        file.write(f"{p['scene']},{p['seconds']},{p['effort']},{' '.join(p['sounds'])}\n")
-with open("targets.csv", "w", encoding="utf-8") as file:
-    file.write("target,lessons\n" + "".join(f"{name},{n}\n" for name, n in targets.items()))
 
-
-def spans(phrase, name):
-    symbols, sounds = name.split(), phrase["sounds"]
-    places = [range(at, at + len(symbols)) for at in range(len(sounds))]
-    return [place for place in places if sounds[place.start : place.stop] == symbols]
-
-
-def check_marks(phrase, line):
-    assert re.sub(r"[][]", "", line).split() == phrase["sounds"], line
-    marked, is_inside = set(), False
-    for at, word in enumerate(line.split()):
-        is_inside = is_inside or word.startswith("[")
-        if is_inside:
-            marked.add(at)
-        is_inside = is_inside and not word.endswith("]")
-    assert marked == {at for name in targets for span in spans(phrase, name) for at in span}, line
-
-
-def check_tally(phrases, line):
-    counts = {name: sum(len(spans(p, name)) for p in phrases) for name in targets}
-    printed = {name: int(n) for name, n in re.findall(r"\[(.+?)\] ×(\d+)", line)}
-    assert printed == {name: n for name, n in counts.items() if n}, line
-    return printed
-
-
-def check_lesson(sheet, minutes, effort, rows_used):
-    """Returns the lesson's targets, and how many different ones an average excerpt has."""
-    head, *excerpts = sheet.split("\n\n")
-    sung, crowding = [], []
-    for excerpt in excerpts:
-        place, tally, *lines = excerpt.split("\n")
-        first, last = re.search(r"\(rows? (\d+)-?(\d*)\)", place).groups()
-        rows = range(int(first), int(last or first) + 1)
-        assert rows_used.isdisjoint(rows), place
-        rows_used.update(rows)
-
-        phrases = [role[row - FIRST_ROW] for row in rows]
-        assert len({p["scene"] for p in phrases}) == 1 and len(lines) == len(phrases), place
-        assert sum(p["seconds"] for p in phrases) <= 30, place
-        for phrase, line in zip(phrases, lines):
-            check_marks(phrase, line)
-        crowding.append(len(check_tally(phrases, tally)))
-        sung += phrases
-
-    seconds, spent = sum(p["seconds"] for p in sung), sum(p["effort"] for p in sung)
-    assert seconds <= minutes * 60 and spent <= effort, head
-    assert f"time {seconds // 60}:{seconds % 60:02} of" in head and f"effort {spent} of" in head
-    assert crowding == sorted(crowding), head
-    return check_tally(sung, head), sum(crowding) / len(crowding)
-
-
-def check_course(minutes, effort):
-    """Returns the short targets, and each lesson's crowding."""
-    limits = ["--minutes", str(minutes), "--effort", str(effort)]
-    command = [os.environ["PROGRAM"], "role.csv", "targets.csv", *limits]
-    printed = subprocess.run(command, check=True, capture_output=True, encoding="utf-8").stdout
-    *sheets, _summary, short_list = printed.split("\n\n\n")
-    assert len(sheets) == 6
-
-    rows_used = set()
-    taught, crowding = zip(*(check_lesson(sheet, minutes, effort, rows_used) for sheet in sheets))
-    assert list(crowding) == sorted(crowding), crowding
-
-    given = {name: sum(name in lesson for lesson in taught) for name in targets}
-    short = {name: int(n) for name, n in re.findall(r"\[(.+?)\] is in (\d+) of", short_list)}
-    assert short == {name: n for name, n in given.items() if n < targets[name]}, short_list
-    return short, crowding
+def check_equal_limits(ms, effort):
+    short, lessons = check_course(role, targets, [(ms, effort)] * 6)
+    assert all(lesson.phrases for lesson in lessons)
+    return short, [lesson.crowding for lesson in lessons]
 
 
 # With room to spare, only what the role lacks is short, and the course climbs a long way.
-short, crowding = check_course(minutes=10, effort=300)
+short, crowding = check_equal_limits(10 * MINUTE, effort=300)
 supply = {name: sum(bool(spans(p, name)) for p in role) for name in targets}
 assert short == {name: n for name, n in supply.items() if n < targets[name]}, short
 assert crowding[0] < 2 and crowding[-1] > 6, crowding
 
 # With too little room, the search runs to its bound. With no real limit, the role runs out.
-check_course(minutes=0.25, effort=8)
-check_course(minutes=1000, effort=100_000)
+check_equal_limits(MINUTE // 4, effort=8)
+check_equal_limits(1000 * MINUTE, effort=100_000)
+
+# The same role with fractions of seconds, marks and blank rows, in lessons of unequal limits.
+blank_rows = 0
+for phrase in role:
+    blank_rows += rng.random() < 0.1
+    phrase.row += blank_rows
+    phrase.ms += rng.randrange(1000)
+    phrase.gaps[1:-1] = rng.choices([" ", " ", " / ", " ˈ", ".", "‿"], k=len(phrase.sounds) - 1)
+limits = [(90_000, 60), (45_000, 80), (150_000, 40), (90_000, 60), (300_000, 200), (61_500, 35)]
+check_course(role, targets, limits, longest_ms=12_500)

@@ -1,0 +1,229 @@
+"""Runs the built program, and checks all that it prints against the role and targets that it was
+given, with none of the program's own code. The scripts beside this file use it."""
+import os
+import re
+import subprocess
+from dataclasses import dataclass
+from fractions import Fraction
+from itertools import permutations
+
+
+@dataclass
+class Phrase:
+    row: int
+    scene: str
+    ms: int
+    effort: int
+    sounds: list
+    gaps: list  # what's written before each symbol, and after the last
+    words: str = ""
+
+
+@dataclass
+class Lesson:
+    phrases: list
+    crowding: Fraction  # the different targets in an average excerpt
+
+    def fits(self, limit):
+        ms, effort = limit
+        return total_ms(self.phrases) <= ms and total_effort(self.phrases) <= effort
+
+
+def total_ms(phrases):
+    return sum(p.ms for p in phrases)
+
+
+def total_effort(phrases):
+    return sum(p.effort for p in phrases)
+
+
+def clock(ms):
+    return f"{ms // 60_000}:{ms % 60_000 / 1000:06.3f}".rstrip("0").rstrip(".")
+
+
+def counted(number, noun):
+    return f"{number:,} {noun}{'' if number == 1 else 's'}"
+
+
+def spans(phrase, name):
+    symbols = name.split()
+    places = [(at, at + len(symbols)) for at in range(len(phrase.sounds))]
+    return [(start, end) for start, end in places if phrase.sounds[start:end] == symbols]
+
+
+def times_sung(phrases, name):
+    return sum(len(spans(p, name)) for p in phrases)
+
+
+def tally(phrases, targets):
+    counts = {name: times_sung(phrases, name) for name in targets}
+    return ", ".join(f"[{name}] ×{n}" for name, n in counts.items() if n)
+
+
+def written(phrase, targets=()):
+    merged = []
+    for start, end in sorted(span for name in targets for span in spans(phrase, name)):
+        if merged and start < merged[-1][1]:
+            merged[-1][1] = max(merged[-1][1], end)
+        else:
+            merged.append([start, end])
+    symbols = list(phrase.sounds)
+    for start, end in merged:
+        symbols[start] = "[" + symbols[start]
+        symbols[end - 1] += "]"
+    return "".join(gap + symbol for gap, symbol in zip(phrase.gaps, symbols + [""]))
+
+
+def write_files(role, targets):
+    rows = {p.row: f'{p.scene},{p.ms / 1000},{p.effort},"{written(p)}",{p.words}' for p in role}
+    with open("role.csv", "w", encoding="utf-8") as file:
+        file.write("scene,seconds,effort,sounds,words\n")
+        for row in range(2, role[-1].row + 1):
+            file.write(rows.get(row, ",,,," if row % 2 else "") + "\n")
+    with open("targets.csv", "w", encoding="utf-8") as file:
+        file.write("target,lessons\n" + "".join(f"{name},{n}\n" for name, n in targets.items()))
+
+
+def check_excerpt(text, number, unused, targets, longest_ms):
+    """Returns its phrases, and takes them out of `unused`."""
+    first, last = re.search(r"\(rows? (\d+)-?(\d*)\)", text).groups()
+    rows = range(int(first), int(last or first) + 1)
+    assert all(row in unused for row in rows), f"a row is blank or set twice: {text}"
+    phrases = [unused.pop(row) for row in rows]
+    assert len({p.scene for p in phrases}) == 1, text
+    assert len(phrases) == 1 or total_ms(phrases) <= longest_ms, text
+    assert tally(phrases[:1], targets) and tally(phrases[-1:], targets), text
+
+    place = f"row {first}" if len(phrases) == 1 else f"rows {first}-{last}"
+    load = f"{clock(total_ms(phrases))}, effort {total_effort(phrases)}"
+    lines = [f"{number}. {phrases[0].scene} ({place})"]
+    lines.append(f"   {load}. Targets: {tally(phrases, targets)}")
+    for p in phrases:
+        lines += [f"     {p.words}"] * bool(p.words) + [f"       {written(p, targets)}"]
+    assert text.split("\n") == lines, (text, lines)
+    return phrases
+
+
+def check_lesson(sheet, title, limit, unused, targets, longest_ms):
+    head, *texts = sheet.split("\n\n")
+    printed_title, _underline, *totals = head.split("\n")
+    assert printed_title == title, head
+    if not texts:
+        assert totals == ["No passage with a target is left that fits."], head
+        return Lesson([], float("inf"))
+
+    excerpts = [
+        check_excerpt(text, at + 1, unused, targets, longest_ms) for at, text in enumerate(texts)
+    ]
+    different = [sum(times_sung(each, name) > 0 for name in targets) for each in excerpts]
+    occurrences = [sum(times_sung(each, name) for name in targets) for each in excerpts]
+    ranks = [(d, Fraction(n, total_ms(e))) for d, n, e in zip(different, occurrences, excerpts)]
+    assert ranks == sorted(ranks), sheet
+
+    sung = [p for each in excerpts for p in each]
+    lesson = Lesson(sung, Fraction(sum(different), len(different)))
+    assert lesson.fits(limit), head
+    time = f"{clock(total_ms(sung))} of {clock(limit[0])}"
+    assert totals[0] == f"Singing time {time}, effort {total_effort(sung)} of {limit[1]}", head
+    assert totals[1] == f"Targets: {tally(sung, targets)}", head
+    average = re.fullmatch(r"Different targets per excerpt: (\d+\.\d)", totals[2])[1]
+    assert abs(Fraction(average) - lesson.crowding) <= Fraction(1, 20), head
+    return lesson
+
+
+def check_order(lessons, limits):
+    """No other order that fits the limits brings an easier lesson earlier."""
+    crowding = [lesson.crowding for lesson in lessons]
+    fits = [
+        [lesson.fits(limit) if lesson.phrases else own == limit for limit in limits]
+        for lesson, own in zip(lessons, limits)
+    ]
+    for order in permutations(range(len(lessons))):
+        if all(fits[at][place] for place, at in enumerate(order)):
+            assert crowding <= [crowding[at] for at in order], (crowding, order)
+
+
+def supply(phrases, limits):
+    """The most lessons that can each have one of these phrases to itself."""
+    lesson_of = {}
+
+    def place(lesson, tried):
+        for p in phrases:
+            if p.row not in tried and Lesson([p], 0).fits(limits[lesson]):
+                tried.add(p.row)
+                if p.row not in lesson_of or place(lesson_of[p.row], tried):
+                    lesson_of[p.row] = lesson
+                    return True
+        return False
+
+    return sum(place(lesson, set()) for lesson in range(len(limits)))
+
+
+def reason(name, asked, given, role, limits):
+    having = [p for p in role if spans(p, name)]
+    phrases = counted(len(having), "phrase")
+    alone = min(supply(having, limits), asked)
+    if not having:
+        return "The role never has it."
+    if given == len(having):
+        return f"The role has it in only {phrases}."
+    if given == len(limits):
+        return f"The course has only {counted(given, 'lesson')}."
+    if given == alone:
+        return f"The role has it in {phrases}, but no more can fit a lesson's limits."
+    return f"On its own it could be in {alone}, but it competes with the other targets."
+
+
+def check_report(summary, short_list, lessons, role, targets, limits):
+    """Returns the short targets, with the lessons that each was given."""
+    rows, short = [], {}
+    for name, asked in targets.items():
+        times = [times_sung(lesson.phrases, name) for lesson in lessons]
+        numbers = [str(at + 1) for at, n in enumerate(times) if n]
+        listed = " ".join(numbers) or "none"
+        rows.append([f"[{name}]", str(asked), str(len(numbers)), str(sum(times)), listed])
+        if len(numbers) < asked:
+            short[name] = len(numbers)
+    assert [re.split("  +", line) for line in summary.split("\n")[3:]] == rows, summary
+
+    if not short:
+        assert short_list == "Every target is in as many lessons as requested.\n", short_list
+        return short
+
+    lines = [
+        f"[{name}] is in {given} of {counted(targets[name], 'lesson')}. "
+        + reason(name, targets[name], given, role, limits)
+        for name, given in short.items()
+    ]
+    listing, _, verdict = short_list.rstrip("\n").partition("\n\n")
+    without_hints = re.sub(r" Its letters are in row .*", "", listing)
+    assert without_hints.split("\n") == ["Short", "=====", *lines], (short_list, lines)
+    assert bool(verdict) == ("competes" in listing), short_list
+    return short
+
+
+def check_course(role, targets, limits, longest_ms=None):
+    """Each limit is (milliseconds, effort). Returns the short targets, and the lessons."""
+    write_files(role, targets)
+    listed = limits[:1] if len(set(limits)) == 1 else limits
+    command = [os.environ["PROGRAM"], "role.csv", "targets.csv", "--lessons", str(len(limits))]
+    command += ["--minutes", ",".join(str(ms / 60_000) for ms, _ in listed)]
+    command += ["--effort", ",".join(str(effort) for _, effort in listed)]
+    if longest_ms:
+        command += ["--longest", str(longest_ms / 1000)]
+    printed = subprocess.run(command, check=True, capture_output=True, encoding="utf-8").stdout
+    *sheets, summary, short_list = printed.split("\n\n\n")
+    assert len(sheets) == len(limits)
+
+    unused, lessons = {p.row: p for p in role}, []
+    for at, (sheet, limit) in enumerate(zip(sheets, limits)):
+        title = f"Lesson {at + 1} of {len(limits)}"
+        lessons.append(check_lesson(sheet, title, limit, unused, targets, longest_ms or 30_000))
+
+    for lesson, limit in zip(lessons, limits):
+        if not lesson.phrases:
+            left = [p for p in unused.values() if Lesson([p], 0).fits(limit)]
+            assert not tally(left, targets), "a lesson is empty, but a passage fits it"
+
+    check_order(lessons, limits)
+    return check_report(summary, short_list, lessons, role, targets, limits), lessons

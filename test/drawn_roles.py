@@ -1,0 +1,40 @@
+#!/usr/bin/env python3
+"""Checks the sheets for many short roles, with all that a coach may write in one: fractions of
+seconds, marks, blank rows, scenes that come back, overlapping sequences and unequal limits."""
+import random
+
+from checker import Phrase, check_course
+
+SYMBOLS = ["a", "aː", "t", "t͡s", "ç", "|"]
+GAPS = [" ", " ", " ", " / ", " ˈ", " / ˌ", ".", ", ", "‿"]
+
+
+def draw_role(rng):
+    role, row, scene = [], 1, "Aria"
+    for at in range(rng.randint(1, 16)):
+        row += rng.choice([1, 1, 1, 1, 1, 1, 2, 3])
+        if rng.random() < 0.15:
+            scene = rng.choice(["Aria", "Duet"])
+        sounds = rng.choices(SYMBOLS, k=rng.randint(1, 6))
+        gaps = [rng.choice(["", "ˈ"]), *rng.choices(GAPS, k=len(sounds) - 1), rng.choice(["", ","])]
+        ms = rng.choice([1500, 3000, 4500, rng.randint(1, 9000)])
+        words = rng.choice(["", f"Words {at}"])
+        role.append(Phrase(row, scene, ms, rng.randint(0, 4), sounds, gaps, words))
+    return role
+
+
+def draw_limit(rng):
+    return rng.choice([3000, 4500, 6000, 9000, 12_060, 75_000]), rng.choice([0, 3, 4, 6, 9, 40])
+
+
+for seed in range(1500):
+    rng = random.Random(seed)
+    role = draw_role(rng)
+    names = [" ".join(rng.choices(SYMBOLS[:-1], k=rng.choice([1, 1, 2, 2, 3]))) for _ in range(6)]
+    targets = {name: rng.randint(1, 5) for name in names}
+    usual = draw_limit(rng)
+    limits = [rng.choice([usual, draw_limit(rng)]) for _ in range(rng.randint(1, 6))]
+    try:
+        check_course(role, targets, limits, rng.choice([None, 1, 4500, 7500, 9001]))
+    except AssertionError as error:
+        raise AssertionError(f"with seed {seed}") from error
