@@ -51,6 +51,17 @@ fn read_phrases(rows: [Row]) -> List<Phrase> {
     }
   }
 
+  // Its length, effort and sounds come from its own row too.
+  claim if succeeds {
+    every at, row in rows {
+      (if row.text("seconds") returns cell { load.read_seconds(cell) == result[at].load.ms })
+        and (if row.text("effort") returns cell {
+          load.read_effort(cell) == result[at].load.effort
+        })
+        and if row.transcription("sounds") returns sounds { sounds == result[at].sounds }
+    }
+  }
+
   var phrases = List<Phrase>()
   for row in rows {
     phrase = read_phrase(row, phrases.last())
