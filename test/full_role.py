@@ -1,6 +1,8 @@
 #!/usr/bin/env python3
 """Checks the sheets for a role as long as any in opera."""
+import os
 import random
+import subprocess
 
 from checker import Phrase, check_course, spans
 
@@ -45,3 +47,9 @@ for phrase in role:
     phrase.gaps[1:-1] = rng.choices([" ", " ", " / ", " ˈ", ".", "‿"], k=len(phrase.sounds) - 1)
 limits = [(90_000, 60), (45_000, 80), (150_000, 40), (90_000, 60), (300_000, 200), (61_500, 35)]
 check_course(role, targets, limits, longest_ms=12_500)
+
+# Sheets that can't be written are reported. Here standard output is only open for reading.
+with open("role.csv") as unwritable:
+    command = [os.environ["PROGRAM"], "role.csv", "targets.csv", "--minutes", "2", "--effort", "99"]
+    run = subprocess.run(command, stdout=unwritable, stderr=subprocess.PIPE, encoding="utf-8")
+assert run.returncode == 3 and "the sheets are incomplete" in run.stderr, run
