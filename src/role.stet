@@ -25,6 +25,12 @@ pub spec fn are_linked(phrases: [Phrase]) -> Bool {
 
 pub fn read(text: Str) -> List<Phrase> {
   claim if succeeds { are_linked(result) }
+  claim if succeeds {
+    any spreadsheet.rows(parsed, _) returned rows {
+      parsed == text
+        and any read_phrases(given) returned found { identical(given, rows) and found == result }
+    }
+  }
 
   phrases = read_phrases(spreadsheet.rows(text, ["scene", "seconds", "effort", "sounds"]))
   if phrases.is_empty() { fail Mistake { message: "there are no phrases" } }
