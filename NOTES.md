@@ -37,6 +37,5 @@
 - Among excerpts or lessons with equally many different targets, the denser goes later.
 - Meeting the requests comes before isolation, so under tight limits even the first lesson may be
   crowded.
-- If the role runs out, a lesson stays empty, and its sheet says so. It's ordered as if it were the
-  most crowded, but only moves to a place with the same limits.
+- If the role runs out, a lesson stays empty, and its sheet says so.
 - The same files and options always give the same sheets.

@@ -69,20 +69,41 @@ next, or across a pause that you write as a symbol of its own, such as `|`.
 3. It orders each lesson's excerpts by how many different targets they have, and the lessons by
    their average. If the limits differ, each lesson is the least crowded one that can stand there
    with all of them still fitting, so the average dips only if no order of these lessons avoids it.
+   An empty lesson counts as the most crowded, and only moves to a place with the same limits.
 
 ## What's proved, and what's tested
-Proved, for the role and limits as they were read:
-- A target is found wherever its whole symbols stand in a row in a phrase, once, and nowhere else.
-- Every excerpt is an unbroken run of whole phrases, and no phrase is set twice.
+Proved, for every run that prints its sheets:
+- What's printed is the sheets of a course for the role, the targets and the options that were read.
+  Each lesson has the limits that the options give it, and each phrase has its own row's values.
 - No lesson exceeds its minutes or its effort limit. This rests on a check that's made each time a
   phrase is added to a lesson.
+- Every excerpt is whole phrases from consecutive rows of one scene, and no phrase is set twice.
+  Only a phrase that stands alone is longer than `--longest`.
+- A target is found wherever its whole symbols stand in a row in a phrase, once, and nowhere else.
+- A tally lists just the targets that its excerpts have, with the true ×N. In the summary, "Asked",
+  "Given" and "Times sung" are the true numbers.
+- A marked transcription has brackets around every symbol of a target's occurrence, and around no
+  other symbol.
 - A target is on the short list exactly when it's in fewer lessons than requested, and the list has
   the true number.
+- The reason is "The role never has it" exactly when no phrase has the target. Otherwise, if it has
+  as many lessons as the role has phrases with it, the reason is "in only N phrases", and N is true.
+- A lesson's excerpts go from few different targets to many.
+- The running counts by which the search judges a plan always agree with the plan's phrases.
+
+The proofs begin after the text is split into rows, cells, numbers and symbols. They end at the
+course, the short list, and the text of each tally, summary row, marked transcription and reason.
 
 Only tested:
-- Reading the files, which includes splitting symbols and finding the breaks between scenes.
-- Printing the sheets, with their marks and totals. A script checks them for a role of 3,000
-  phrases, which takes a few seconds at most to plan.
+- That splitting, which includes numbering the rows and turning minutes into milliseconds, and
+  making the list of targets from its rows.
+- Putting the pieces in the right places on the page, and writing the times, totals, averages and
+  lesson numbers. Two scripts check the sheets against the input, for 1,500 short roles and for one
+  of 3,000 phrases, which takes a few seconds at most to plan.
 - That the search finds the best coverage, and is right when it says that none is better. It's
-  compared with trying every plan, on small roles.
-- The reasons given for short targets, the choice of rich passages, and their order.
+  compared with trying every plan, for up to twelve phrases in six lessons, with sounds and
+  sequences as targets.
+- The order of the lessons, which is compared with trying every order of up to six, with equal and
+  unequal limits. Breaking ties by density is only tested too.
+- The other reasons for short targets, that a lesson is only empty if nothing left fits it, and the
+  choice of rich passages.
