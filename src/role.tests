@@ -39,3 +39,8 @@ test "a mistake says where it is" {
   expect mistake_in(headings + "A,1,-1,a")
     == `row 2: "effort" has to be a whole number from 0 up, and not "-1"`
 }
+
+test "a quotation that runs over two phrases doesn't make them one" {
+  text = "scene\tseconds\teffort\twords\tsounds\nA\t1\t1\t\"Halt\th a l t\n\t50\t9\tein\"\taɪ n\n"
+  expect mistake_in(text) == "row 2: a quotation mark joins this row to the ones below it"
+}

@@ -14,3 +14,10 @@ test "a mistake says where it is" {
   expect mistake_in("ç,1\nc\u{327},2") == "row 3: the target ç is already listed"
   expect mistake_in("a,0") == `row 2: "lessons" has to be a whole number from 1 up, and not "0"`
 }
+
+test "ditto marks in the notes don't hide a target" {
+  text = "target,lessons,note\nç,5,hard\nx,4,\"\nyː,3,\"\n"
+  expect read(text) fails Mistake {
+    message: "row 3: a quotation mark joins this row to the ones below it",
+  }
+}
