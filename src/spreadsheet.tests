@@ -1,0 +1,47 @@
+import random
+
+const separators: List<Text> = [",", ";", "\t"]
+
+fn as_saved(cell: Str) -> Text { "\"{cell.replace("\"", "\"\"")}\"" }
+
+// A table with a heading row, a count in the column "n", and words in the others.
+fn draw_table(edit rng: random.Rng, words: [Str]) -> List<List<Text>> {
+  width = 2 + rng.below(4)
+  count_at = rng.below(width)
+  List.filled_by(3 + rng.below(4), row => List.filled_by(width, column => {
+    if row == 0 {
+      if column == count_at { "n" } else { "w{column}" }
+    } else {
+      if column == count_at { "{row}" } else { copy words[rng.below(words.size)] }
+    }
+  }))
+}
+
+fn counts_in(text: Str) -> List<Text> { rows(text, ["n"]).map(row => row.text("n")) }
+
+test "wherever quotation marks are typed, every row is read or the table is refused" (seed: u32) {
+  var rng = random.new(seed)
+  for _ in 0..50 {
+    var lines = draw_table(edit rng, ["", "Halt", "mein Herr"])
+    counts = List.filled_by(lines.size - 1, row => "{row + 1}")
+    for _ in 0..2 {
+      edit line = lines[rng.below(lines.size)]
+      edit cell = line[rng.below(line.size)]
+      if cell == "n" or counts.has(cell) { continue }
+      cell = ["\"", "\"{cell}", "{cell}\""][rng.below(3)]
+    }
+
+    separator = separators[rng.below(3)]
+    found = counts_in(lines.map(line => line.join(separator)).join("\n")) catch _ { continue }
+    expect found == counts
+  }
+}
+
+test "a spreadsheet's own quotes are read, whatever words they hold" (seed: u32) {
+  var rng = random.new(seed)
+  words = ["", "\"Halt", "Ja, ja, ja, ja, ja\nnein, nein, nein, nein, nein", "12\n13"]
+  lines = draw_table(edit rng, words)
+  separator = separators[rng.below(3)]
+  text = lines.map(line => line.map(cell => as_saved(cell)).join(separator)).join("\r\n")
+  expect counts_in(text) == List.filled_by(lines.size - 1, row => "{row + 1}")
+}
