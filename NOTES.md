@@ -31,6 +31,8 @@
   the IPA's `ɡ` are different symbols.
 - A transcription with a square bracket or an invisible character is refused, and so is a target
   that's listed twice.
+- A quoted cell may have line breaks, but one that looks like the end of its row and the start of
+  another is refused. Typed quotation marks and ditto marks would otherwise hide rows.
 - Seconds and minutes are above 0, with a decimal point and at most three decimals.
 - A target that asks for more lessons than there are is reported short, and isn't refused.
 - An excerpt begins and ends on a phrase with a target, but may bridge one that has none.

@@ -19,7 +19,9 @@ pub fn rows(text: Str, required_columns: [Str]) -> List<Row> {
 fn parse(text: Str, required_columns: [Str]) -> List<Row> {
   // Only the headings are a safe guide, since transcriptions and words have commas and bars.
   headings = text.trim_start().cut('\n').0
-  var reader = csv.named_reader(text, csv.guess_separator(headings))
+  separator = csv.guess_separator(headings)
+  var reader = csv.named_reader(text, separator)
+  check_quotes(reader.names, reader.row_number, separator)
   reader.rename_columns(name => unicode.trim(name).lower_ascii())
   if required_columns.first_where(column => not reader.names.has(column)) is some(column) {
     fail Mistake { message: "the first row has no heading \"{column}\"" }
@@ -27,6 +29,7 @@ fn parse(text: Str, required_columns: [Str]) -> List<Row> {
 
   var found = List<Row>()
   while reader.next() {
+    check_quotes(reader.row, reader.row_number, separator)
     cells = reader.row.map(cell => unicode.words(cell).join(" "))
     if cells.all(cell => cell.is_empty()) { continue }
 
@@ -37,6 +40,25 @@ fn parse(text: Str, required_columns: [Str]) -> List<Row> {
 
   found
 }
+
+// To CSV, a typed quotation mark that starts a cell runs on to the next one in its column, rows and
+// all. Such a cell is told from words with a line break by its shape: it has the rest of its own
+// row, the start of a later one, and a number by itself, as every row has.
+fn check_quotes(cells: [Text], row_number: Int, separator: csv.Separator) {
+  for at, cell in cells {
+    first_line = cell.cut('\n').0
+    last_line = cell.cut_last('\n').1 else continue
+    if first_line.split(separator).count() >= cells.size - at
+        and last_line.split(separator).count() > at
+        and cell.lines().any(line => line.split(separator).any(part => is_number(part))) {
+      fail Mistake {
+        message: "row {row_number}: a quotation mark joins this row to the ones below it",
+      }
+    }
+  }
+}
+
+fn is_number(text: Str) -> Bool { text.trim().to_float() is not none }
 
 pub fn Row.mistake(self, problem: Str) -> Mistake {
   Mistake { message: "row {@number}: {problem}" }

@@ -21,3 +21,7 @@ test "ditto marks in the notes don't hide a target" {
     message: "row 3: a quotation mark joins this row to the ones below it",
   }
 }
+
+test "nor does a quotation mark in the heading" {
+  expect read("target,lessons,\"\nç,5,hard\n\",4,\n") fails Mistake { .. }
+}
