@@ -225,3 +225,11 @@ test "the sheets say whether a better plan was ruled out" {
     .ends_with("{short}\n\nNo plan within these limits covers the targets better overall.\n")
   expect sheets.render(plan(brief, work: 0)).ends_with("so a better one may exist.\n")
 }
+
+test "two targets aren't both left short when one of them could be met" {
+  // Each lesson has room for one phrase.
+  phrases = List.filled(3, "9,1,a") + List.filled(3, "9,1,b")
+  brief = brief_of(phrases.map(row => row[..]), ["a,3", "b,3"], List.filled(4, limit(9, 9)))
+  printed = sheets.render(plan(brief))
+  expect printed.count("of 3 lessons.") == 1 and printed.contains("is in 1 of 3 lessons.")
+}
