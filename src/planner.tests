@@ -75,7 +75,16 @@ fn World.fits(self, phrases: [Int], lesson: Size) -> Bool {
     and phrases.sum(at => @lines[at].load.effort) <= @limits[lesson].effort
 }
 
-fn worth(given: [Int]) -> (Int, Int) { (given.count(lessons => lessons > 0), given.sum()) }
+// README.md's order: a lesson for every target, then the shortest short list, then the most
+// lessons.
+fn World.worth(self, given: [Int]) -> (Int, Int, Int) {
+  var short = 0
+  for at, target in @wanted {
+    if given[at] < target.lessons { short += 1 }
+  }
+
+  (given.count(lessons => lessons > 0), -short, given.sum())
+}
 
 // What each plan that's within the limits gives the targets.
 fn World.every_outcome(self) -> List<List<Int>> {
@@ -126,11 +135,13 @@ fn World.outcomes_by_lesson(self) -> List<List<Int>> {
   plans.map(((_, given)) => given)
 }
 
-fn World.worth_of(self, course: Course) -> (Int, Int) { worth(@given(phrases_by_lesson(course))) }
+fn World.worth_of(self, course: Course) -> (Int, Int, Int) {
+  @worth(@given(phrases_by_lesson(course)))
+}
 
 fn expect_best_coverage(world: World, outcomes: [List<Int>]) {
   brief = world.brief()
-  best = outcomes.map(given => worth(given)).max() else panic("doing nothing is a plan")
+  best = outcomes.map(given => world.worth(given)).max() else panic("doing nothing is a plan")
 
   planned = plan(brief)
   expect planned.is_best and world.worth_of(planned.course) == best
