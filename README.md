@@ -62,8 +62,9 @@ next, or across a pause that you write as a symbol of its own, such as `|`.
 
 ## How it chooses
 1. It gets each target into its lessons, and uses no phrase twice. If they can't all be met, it
-   tries to give every target one lesson, and then to meet as many requests as it can. This search
-   is bounded, and the report says if it stopped while a better plan might still exist.
+   tries to give every target one lesson, then to meet as many requests in full as it can, and then
+   to give the rest as many lessons as it can. This search is bounded, and the report says if it
+   stopped while a better plan might still exist.
 2. It fills the room that's left with the passages that give most practice for their time and
    effort. It looks for lone targets for the first lesson, and many together for the last.
 3. It orders each lesson's excerpts by how many different targets they have, and the lessons by

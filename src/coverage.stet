@@ -4,28 +4,34 @@ import random
 import ./appeal { Addition }
 import ./brief { Brief }
 import ./draft { Draft }
+import ./targets { Target }
 
-// How well a plan covers the targets. Having each target at all comes before having one more often.
-pub data Score { targets: Int = 0, lessons: Int = 0 }
+// How well a plan covers the targets, with what matters most first.
+pub data Score {
+  targets: Int = 0,   // that are in any lesson
+  requests: Int = 0,  // that are met in full
+  lessons: Int = 0,   // for each target, up to the number that it asked for
+}
 
 pub Score is Ordered
 
-// Adds a target that's in this many of the lessons that it asked for.
-pub fn Score.count(edit self, lessons: Int) {
+// Adds a target that's in this many lessons.
+pub fn Score.count(edit self, target: Target, lessons: Int) {
   if lessons > 0 { @targets += 1 }
-  @lessons += lessons
+  if lessons >= target.lessons { @requests += 1 }
+  @lessons += min(lessons, target.lessons)
 }
 
 pub fn score(draft: Draft) -> Score {
   var total = Score {}
-  for at, target in draft.brief.targets { total.count(min(draft.lessons_with[at], target.lessons)) }
+  for at, target in draft.brief.targets { total.count(target, draft.lessons_with[at]) }
   total
 }
 
 // No plan can score more than this.
 pub fn ceiling(brief: Brief) -> Score {
   var total = Score {}
-  for target in 0..brief.targets.size { total.count(brief.supply(target)) }
+  for at, target in brief.targets { total.count(target, brief.supply(at)) }
   total
 }
 
@@ -89,7 +95,7 @@ fn promise(draft: Draft) -> F64 {
   covered = score(draft)
   var room = 0.0
   for lesson, limit in draft.brief.limits { room += appeal.share(draft.room[lesson], limit) }
-  F64(covered.targets + covered.lessons) + room
+  F64(covered.targets + covered.requests + covered.lessons) + room
 }
 
 fn placed_phrases(draft: Draft) -> List<Size> {

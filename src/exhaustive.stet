@@ -79,7 +79,7 @@ fn Search.next_move(self) -> Move? {
   var reachable = Score {}, tightest: (Int, Size, Size)? = none
   for target, wanted in brief.targets {
     if not coverage.is_short(@draft, target) {
-      reachable.count(wanted.lessons)
+      reachable.count(wanted, @draft.lessons_with[target])
       continue
     }
 
@@ -96,7 +96,7 @@ fn Search.next_move(self) -> Move? {
     }
 
     more = min(usable_phrases, moves_by_lesson.count(moves => moves > 0))
-    reachable.count(min(@draft.lessons_with[target] + more, wanted.lessons))
+    reachable.count(wanted, @draft.lessons_with[target] + more)
     for lesson, moves in moves_by_lesson {
       if moves == 0 or (tightest is some((fewest, _, _)) and fewest <= moves) { continue }
       tightest = (moves, target, lesson)
