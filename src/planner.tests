@@ -244,3 +244,8 @@ test "two targets aren't both left short when one of them could be met" {
   printed = sheets.render(plan(brief))
   expect printed.count("of 3 lessons.") == 1 and printed.contains("is in 1 of 3 lessons.")
 }
+
+test "a short lesson isn't left empty because a longer one took its only passage" {
+  brief = brief_of(["3,1,a", "", "8,1,a"], ["a,1"], [limit(6, 9), limit(9, 9)])
+  expect phrases_by_lesson(plan(brief).course) == [[0], [1]]
+}
