@@ -226,6 +226,38 @@ test "a lesson is only empty if no phrase with a target is left that fits it" (s
   }
 }
 
+// The most lessons that any plan gives a phrase with a target.
+fn World.most_lessons_filled(self) -> Int {
+  var plans = Set.of([List<Int>()])  // the phrases that each has used
+  for lesson in 0..@limits.size {
+    for used in plans.keys() {
+      for at, line in @lines {
+        if used.has(at) or not @fits([at], lesson) { continue }
+        if @wanted.any(target => line.has(target)) { plans.add((used + [at]).sorted()) }
+      }
+    }
+  }
+
+  plans.map(used => used.size).max() else panic("doing nothing is a plan")
+}
+
+// Few phrases and limits that all differ, so that lessons are often empty or hard to move.
+fn sparse_world(seed: u32) -> World {
+  var rng = random.new(seed)
+  (phrases, lessons) = (2 + rng.below(5), 2 + rng.below(4))
+  var world = draw_world(edit rng, phrases, lessons)
+  for edit each in world.limits { each = limit(1 + rng.below(4), rng.below(5)) }
+  for edit target in world.wanted { target.lessons = 1 + rng.below(2) }
+  world
+}
+
+test "no plan leaves fewer lessons empty" (seed: u32, is_sparse: Bool) {
+  world = if is_sparse { sparse_world(seed) } else { large_world(seed) }
+  brief = world.brief()
+  filled = plan(brief).course.lessons.count(lesson => not lesson.is_empty())
+  expect filled == world.most_lessons_filled()
+}
+
 test "the sheets say whether a better plan was ruled out" {
   // Each pair of these phrases shares a target, so two lessons can't keep all the pairs apart.
   phrases = ["1,1,a b", "1,1,b c", "1,1,a c"]

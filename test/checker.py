@@ -225,5 +225,8 @@ def check_course(role, targets, limits, longest_ms=None):
             left = [p for p in unused.values() if Lesson([p], 0).fits(limit)]
             assert not tally(left, targets), "a lesson is empty, but a passage fits it"
 
+    fillable = supply([p for p in role if tally([p], targets)], limits)
+    assert sum(bool(lesson.phrases) for lesson in lessons) == fillable, "a lesson needn't be empty"
+
     check_order(lessons, limits)
     return check_report(summary, short_list, lessons, role, targets, limits), lessons
