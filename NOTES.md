@@ -39,5 +39,5 @@
 - Among excerpts or lessons with equally many different targets, the denser goes later.
 - Meeting the requests comes before isolation, so under tight limits even the first lesson may be
   crowded.
-- If the role runs out, a lesson stays empty, and its sheet says so.
+- If the role runs out, a lesson stays empty, and its sheet says so. No plan leaves fewer empty.
 - The same files and options always give the same sheets.

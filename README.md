@@ -106,5 +106,5 @@ Only tested:
   sequences as targets.
 - The order of the lessons, which is compared with trying every order of up to six, with equal and
   unequal limits. Breaking ties by density is only tested too.
-- The other reasons for short targets, that a lesson is only empty if nothing left fits it, and the
-  choice of rich passages.
+- The other reasons for short targets, that no plan leaves fewer lessons empty, and the choice of
+  rich passages.

@@ -9,10 +9,12 @@ data Offer { first: Size, end: Size, score: F64 }
 
 // The lessons take turns, from the emptiest, until none has room for another passage.
 pub fn fill(edit draft: Draft) {
+  // A phrase that couldn't be spared for one empty lesson can't be spared for a later one either.
+  var needed = Set<Size>()
   for lesson in 0..draft.room.size {
-    if draft.phrases_in(lesson).is_empty() and not add_best(edit draft, lesson, 1) {
-      borrow_phrase(edit draft, lesson)
-    }
+    if not draft.phrases_in(lesson).is_empty() { continue }
+    var asked = copy needed
+    if not give_first_phrase(edit draft, lesson, edit asked) { needed = asked }
   }
 
   var open = List.filled_by(draft.room.size, lesson => Size(lesson))
@@ -24,18 +26,28 @@ pub fn fill(edit draft: Draft) {
   }
 }
 
-// Moves a phrase to an empty lesson from one that has others. No target loses a lesson by that.
-fn borrow_phrase(edit draft: Draft, empty_lesson: Size) {
-  for lesson in 0..draft.room.size {
-    phrases = draft.phrases_in(lesson)
-    if phrases.size < 2 { continue }
-    room = draft.room[empty_lesson]
-    at = phrases.find_where(phrase => draft.brief.phrases[phrase].load.is_within(room))
-      else continue
-    draft.remove(phrases[at])
-    draft.add(phrases[at], empty_lesson)
-    return
+// Gives an empty lesson an unused phrase, or else one from a lesson that has others or can get
+// another in the same way. No target loses a lesson by that. `asked` has the phrases not to try.
+fn give_first_phrase(edit draft: Draft, lesson: Size, edit asked: Set<Size>) -> Bool {
+  if add_best(edit draft, lesson, 1) { return true }
+
+  for phrase in 0..draft.brief.phrases.size {
+    lender = draft.lesson_of(phrase) else continue
+    if not draft.brief.phrases[phrase].load.is_within(draft.room[lesson]) or asked.has(phrase) {
+      continue
+    }
+
+    asked.add(phrase)
+    draft.remove(phrase)
+    draft.add(phrase, lesson)
+    if not draft.phrases_in(lender).is_empty() { return true }
+    if give_first_phrase(edit draft, lender, edit asked) { return true }
+
+    draft.remove(phrase)
+    draft.add(phrase, lender)
   }
+
+  false
 }
 
 fn free_sources(draft: Draft) -> Int {
