@@ -281,3 +281,9 @@ test "a short lesson isn't left empty because a longer one took its only passage
   brief = brief_of(["3,1,a", "", "8,1,a"], ["a,1"], [limit(6, 9), limit(9, 9)])
   expect phrases_by_lesson(plan(brief).course) == [[0], [1]]
 }
+
+test "a crowded lesson doesn't come before an easy one just to fill an empty place" {
+  limits = [limit(3, 9), limit(9, 9), limit(each(3, 4), 9)]
+  brief = brief_of(["3,1,a b", "", "9,1,a"], ["a,2", "b,1"], limits)
+  expect phrases_by_lesson(plan(brief).course) == [[], [1], [0]]
+}
