@@ -1,6 +1,6 @@
 // Compares the planner with models that try every way to give phrases to lessons.
 import random
-import ./draft { Draft }
+import ./draft { Draft, Excerpt }
 import ./load { Load }
 import ./samples { brief_of, every_order, limit }
 import ./sheets
@@ -256,6 +256,35 @@ test "no plan leaves fewer lessons empty" (seed: u32, is_sparse: Bool) {
   brief = world.brief()
   filled = plan(brief).course.lessons.count(lesson => not lesson.is_empty())
   expect filled == world.most_lessons_filled()
+}
+
+fn World.average_targets(self, lesson: [Excerpt]) -> F64 {
+  different = lesson.sum(excerpt => @wanted.count(target => {
+    @lines[excerpt.first..excerpt.end].any(line => line.has(target))
+  }))
+
+  F64(different) / F64(lesson.size)
+}
+
+// Whether the singer ever goes from one lesson to an easier one, in this order of them.
+fn World.dips(self, lessons: [List<Excerpt>], order: [Size]) -> Bool {
+  averages = order.filter(at => not lessons[at].is_empty()).map(at => @average_targets(lessons[at]))
+  any at in 1..averages.size { averages[at] < averages[at - 1] }
+}
+
+test "the work only gets easier if it does in every order that fits" (seed: u32) {
+  var rng = random.new(seed)
+  for _ in 0..10 {
+    world = sparse_world(u32(rng.below(1 << 32)))
+    brief = world.brief()
+    course = plan(brief).course
+    lessons = phrases_by_lesson(course)
+    if not world.dips(course.lessons, List.filled_by(lessons.size, at => Size(at))) { continue }
+    for order in every_order(lessons.size) {
+      fits = every place, lesson in order { world.fits(lessons[lesson], place) }
+      expect world.dips(course.lessons, order) or not fits
+    }
+  }
 }
 
 test "the sheets say whether a better plan was ruled out" {
