@@ -22,7 +22,7 @@
 5. I'm never told that nothing better is possible when a better plan exists.
 6. The work goes from isolated difficulties to crowded ones.
    With unequal limits, the order of the lessons gives way to rule 1, but only where a limit forces
-   it: each lesson is the least crowded one that can stand there, given those before it.
+   it: the work only gets easier if it does in every order of these lessons that fits.
 
 ## Other rules
 - Occurrences may overlap, so `a a` is in `a a a` twice. Targets that overlap share one pair of

@@ -70,7 +70,7 @@ next, or across a pause that you write as a symbol of its own, such as `|`.
 3. It orders each lesson's excerpts by how many different targets they have, and the lessons by
    their average. If the limits differ, each lesson is the least crowded one that can stand there
    with all of them still fitting, so the average dips only if no order of these lessons avoids it.
-   An empty lesson counts as the most crowded, and only moves to a place with the same limits.
+   Empty lessons go last, except where the least crowded lesson that's left has to wait for room.
 
 ## What's proved, and what's tested
 Proved, for every run that prints its sheets:

@@ -1,7 +1,6 @@
 // How crowded an excerpt or a lesson is, and putting the lessons in that order.
 import ./brief { Brief, is_sung_in }
 import ./draft { Draft, Excerpt }
-import ./load { Load }
 import ./placing
 
 pub spec fn targets_in(brief: Brief, excerpt: Excerpt) -> Int {
@@ -68,21 +67,20 @@ pub fn order_excerpts(brief: Brief, edit excerpts: List<Excerpt>) {
 }
 
 // Moves whole lessons, so that each is the least crowded one that can stand there, given those
-// before it, with all the others still within their limits.
+// before it, with all the others still within their limits. An empty lesson fits anywhere.
 pub fn order_lessons(edit draft: Draft) {
   limits = draft.brief.limits
   loads = List.filled_by(limits.size, lesson => limits[lesson].minus(draft.room[lesson]))
   ranks = List.filled_by(limits.size, lesson => rank(draft, lesson))
 
   var order = List.filled_by(limits.size, lesson => Size(lesson))
-  placing.sort(edit order, ranks.map(each => each.0), (lesson, place) => {
-    can_move(loads[lesson], limits[lesson], limits[place])
-  })
+  averages = ranks.map(each => each?.0)
+  placing.sort(edit order, averages, (lesson, place) => loads[lesson].is_within(limits[place]))
 
   // Ties are broken afterward, since a choice between equals could block a move that mattered more.
-  averages = order.map(lesson => ranks[lesson].0)
-  placing.sort(edit order, ranks.map(each => each.1), (lesson, place) => {
-    ranks[lesson].0 == averages[place] and can_move(loads[lesson], limits[lesson], limits[place])
+  average_at = order.map(lesson => averages[lesson])
+  placing.sort(edit order, ranks.map(each => each?.1), (lesson, place) => {
+    averages[lesson] == average_at[place] and loads[lesson].is_within(limits[place])
   })
 
   contents = order.map(lesson => draft.phrases_in(lesson))
@@ -92,13 +90,7 @@ pub fn order_lessons(edit draft: Draft) {
   }
 }
 
-// Empty lessons go last.
-fn rank(draft: Draft, lesson: Size) -> (F64, F64) {
+fn rank(draft: Draft, lesson: Size) -> (F64, F64)? {
   excerpts = draft.excerpts(lesson)
-  if excerpts.is_empty() { (F64.infinity(), 0.0) } else { of(draft.brief, excerpts) }
-}
-
-// An empty lesson keeps its limits, since its sheet says that nothing is left that fits them.
-fn can_move(load: Load, from: Load, to: Load) -> Bool {
-  if load.ms == 0 { from == to } else { load.is_within(to) }
+  if excerpts.is_empty() { none } else { of(draft.brief, excerpts) }
 }

@@ -48,10 +48,15 @@ test "breaking a tie by density never costs a dip" {
   expect arranged(rows, [limit(2, 9), limit(1, 9), limit(2, 9)]) == [[0], [2], [1]]
 }
 
-test "an empty lesson only moves to a place with the same limits" {
+test "an empty lesson goes last if the others fit without it, whatever its limits" {
   rows = ["3,1,a", "1,1,a"]
-  expect arranged(rows, [limit(2, 9), limit(2, 9)]) == [[1], []]
-  expect arranged(rows, [limit(2, 9), limit(3, 9)]) == [[], [1]]
+  expect arranged(rows, [limit(2, 9), limit(each(2, 3), 9)]) == [[1], []]
+}
+
+test "an empty lesson waits for the least crowded one, and for no other" {
+  rows = ["1,1,a b", "2,1,a", "1,1,a b c"]
+  limits = [limit(1, 9), limit(2, 9), limit(1, 9), limit(1, 9), limit(1, 9)]
+  expect arranged(rows, limits) == [[], [1], [0], [2], []]
 }
 
 test "the lessons are in the best order that fits, out of all that there are" (seed: u32) {

@@ -7,7 +7,9 @@ import ./load { Load }
 // The phrases from `first` up to `end`, some of which the lesson may already have.
 data Offer { first: Size, end: Size, score: F64 }
 
-// The lessons take turns, from the emptiest, until none has room for another passage.
+// First fills as many empty lessons as any plan could. So wherever an empty one is later moved, no
+// unused passage fits it, as its sheet says. Then the lessons take turns, from the emptiest, until
+// none has room for another passage.
 pub fn fill(edit draft: Draft) {
   // A phrase that couldn't be spared for one empty lesson can't be spared for a later one either.
   var needed = Set<Size>()

@@ -2,9 +2,12 @@
 // longer chain of moves to free a place.
 
 // Gives each place in turn the lowest key that it can have while the earlier places keep theirs,
-// and every item still fits. `order[place]` is an item, and `keys[item]` is that item's key.
-pub fn sort(edit order: List<Size>, keys: [F64], fits: fn(Size, Size) -> Bool) {
+// and every item still fits. `order[place]` is an item, and `keys[item]` is that item's key. An
+// item with no key is a blank, which is preferred to any key but the lowest that's left.
+pub fn sort(edit order: List<Size>, keys: [F64?], fits: fn(Size, Size) -> Bool) {
   for place in 0..order.size {
+    lowest = order[place..].filter_map(item => keys[item]).min() else return
+    ranks = order.map(item => if keys[item] is some(key) { (key, 0) } else { (lowest, 1) })
     var last = place
     chains = chains_from(order, place, (item, to) => {
       (to > place or keys[item] == keys[order[to]]) and fits(item, to)
@@ -12,7 +15,7 @@ pub fn sort(edit order: List<Size>, keys: [F64], fits: fn(Size, Size) -> Bool) {
 
     for end, from in chains {
       if from is none or not fits(order[end], place) { continue }
-      if keys[order[end]] < keys[order[last]] { last = end }
+      if ranks[end] < ranks[last] { last = end }
     }
 
     // The item at the end of the chain takes this place, and the others each move up by one.

@@ -176,15 +176,22 @@ test "so does a role of up to twelve phrases in up to six lessons" (seed: u32) {
   expect_best_coverage(world, world.outcomes_by_lesson())
 }
 
-// Whether the lessons could stand in this order. An empty one has to keep its limits.
+// Whether the lessons could stand in this order.
 fn World.allows(self, lessons: [List<Int>], order: [Size]) -> Bool {
-  every place, lesson in order {
-    if lessons[lesson].is_empty() {
-      @limits[lesson] == @limits[place]
+  every place, lesson in order { @fits(lessons[lesson], place) }
+}
+
+const empty_average = 99.0
+
+// An empty lesson ranks just after the least crowded of those that follow it.
+fn ranked(averages: [F64]) -> List<(F64, Bool)> {
+  List.filled_by(averages.size, at => {
+    if averages[at] == empty_average {
+      (averages[at..].sorted()[0], true)
     } else {
-      @fits(lessons[lesson], place)
+      (averages[at], false)
     }
-  }
+  })
 }
 
 test "excerpts are compact, and go from isolated to crowded" (seed: u32, is_large: Bool) {
@@ -202,7 +209,9 @@ test "excerpts are compact, and go from isolated to crowded" (seed: u32, is_larg
     }
 
     expect counts.is_sorted()
-    averages.push(if counts.is_empty() { 99.0 } else { F64(counts.sum()) / F64(counts.size) })
+    averages.push(
+      if counts.is_empty() { empty_average } else { F64(counts.sum()) / F64(counts.size) }
+    )
   }
 
   if world.limits.all(each => each == world.limits[0]) {
@@ -212,12 +221,16 @@ test "excerpts are compact, and go from isolated to crowded" (seed: u32, is_larg
   // Whatever the limits, no other order that fits them would bring an easier lesson earlier.
   lessons = phrases_by_lesson(course)
   for order in every_order(lessons.size) {
-    expect averages <= order.map(lesson => averages[lesson]) or not world.allows(lessons, order)
+    expect ranked(averages) <= ranked(order.map(lesson => averages[lesson]))
+      or not world.allows(lessons, order)
   }
 }
 
-test "a lesson is only empty if no phrase with a target is left that fits it" (seed: u32) {
-  world = large_world(seed)
+test "a lesson is only empty if no phrase with a target is left that fits it" (
+  seed: u32,
+  is_sparse: Bool,
+) {
+  world = if is_sparse { sparse_world(seed) } else { large_world(seed) }
   brief = world.brief()
   lessons = phrases_by_lesson(plan(brief).course)
   for at, line in world.lines {
@@ -281,8 +294,7 @@ test "the work only gets easier if it does in every order that fits" (seed: u32)
     lessons = phrases_by_lesson(course)
     if not world.dips(course.lessons, List.filled_by(lessons.size, at => Size(at))) { continue }
     for order in every_order(lessons.size) {
-      fits = every place, lesson in order { world.fits(lessons[lesson], place) }
-      expect world.dips(course.lessons, order) or not fits
+      expect world.dips(course.lessons, order) or not world.allows(lessons, order)
     }
   }
 }

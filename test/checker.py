@@ -7,6 +7,8 @@ from dataclasses import dataclass
 from fractions import Fraction
 from itertools import permutations
 
+EMPTY = float("inf")  # the crowding of a lesson with nothing in it
+
 
 @dataclass
 class Phrase:
@@ -110,7 +112,7 @@ def check_lesson(sheet, title, limit, unused, targets, longest_ms):
     assert printed_title == title, head
     if not texts:
         assert totals == ["No passage with a target is left that fits."], head
-        return Lesson([], float("inf"))
+        return Lesson([], EMPTY)
 
     excerpts = [
         check_excerpt(text, at + 1, unused, targets, longest_ms) for at, text in enumerate(texts)
@@ -131,16 +133,27 @@ def check_lesson(sheet, title, limit, unused, targets, longest_ms):
     return lesson
 
 
+def ranked(crowding):
+    """An empty lesson ranks just after the least crowded of those that follow it."""
+    return [(min(crowding[at:]), 1) if c == EMPTY else (c, 0) for at, c in enumerate(crowding)]
+
+
+def dips(crowding):
+    sung = [c for c in crowding if c != EMPTY]
+    return sung != sorted(sung)
+
+
 def check_order(lessons, limits):
-    """No other order that fits the limits brings an easier lesson earlier."""
+    """No other order that fits the limits brings an easier lesson earlier, or avoids a dip."""
     crowding = [lesson.crowding for lesson in lessons]
-    fits = [
-        [lesson.fits(limit) if lesson.phrases else own == limit for limit in limits]
-        for lesson, own in zip(lessons, limits)
-    ]
-    for order in permutations(range(len(lessons))):
-        if all(fits[at][place] for place, at in enumerate(order)):
-            assert crowding <= [crowding[at] for at in order], (crowding, order)
+    fits = [[lesson.fits(limit) for limit in limits] for lesson in lessons]
+    others = {
+        tuple(crowding[at] for at in order)
+        for order in permutations(range(len(lessons)))
+        if all(fits[at][place] for place, at in enumerate(order))
+    }
+    assert ranked(crowding) == min(map(ranked, others)), crowding
+    assert not dips(crowding) or all(map(dips, others)), crowding
 
 
 def supply(phrases, limits):
