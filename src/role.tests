@@ -44,3 +44,18 @@ test "a quotation that runs over two phrases doesn't make them one" {
   text = "scene\tseconds\teffort\twords\tsounds\nA\t1\t1\t\"Halt\th a l t\n\t50\t9\tein\"\taɪ n\n"
   expect mistake_in(text) == "row 2: a quotation mark joins this row to the ones below it"
 }
+
+test "two columns of notes may have the same heading" {
+  expect read("scene,seconds,effort,sounds,notes,Notes\nA,1,1,a,x,y").size == 1
+}
+
+test "a heading with a line break or bars doesn't change the separator" {
+  heading = each("\"my\nnotes\"", "p|mp|mf|f|ff|fff|sfz")
+  expect read("{heading};scene;seconds;effort;sounds\nx;A;1;1;a").size == 1
+}
+
+test "a blank row may have a note, spaces or too few cells" {
+  blank = each(",,,,Pamina sings", " ", ",,")
+  phrases = read("scene,seconds,effort,sounds,notes\nA,1,1,a,\n{blank}\n,1,1,a,")
+  expect phrases.map(phrase => (phrase.row, phrase.follows_on)) == [(2, false), (4, false)]
+}
