@@ -1,3 +1,5 @@
+import random
+
 const headings = "scene,seconds,effort,sounds\n"
 
 fn mistake_in(text: Str) -> Text {
@@ -58,4 +60,31 @@ test "a blank row may have a note, spaces or too few cells" {
   blank = each(",,,,Pamina sings", " ", ",,")
   phrases = read("scene,seconds,effort,sounds,notes\nA,1,1,a,\n{blank}\n,1,1,a,")
   expect phrases.map(phrase => (phrase.row, phrase.follows_on)) == [(2, false), (4, false)]
+}
+
+fn as_saved(cell: Str) -> Text { "\"{cell.replace("\"", "\"\"")}\"" }
+
+test "other columns, and how a blank row is written, change nothing" (seed: u32) {
+  var rng = random.new(seed)
+  var lines: List<List<Text>> = [
+    ["scene", "bar", "seconds", "effort", "words", "sounds"],
+    ["A", "3", "1.5", "2", "Ach, ich", "a x / ɪ ç"],
+    ["", "", "", "", "", ""],
+    ["", "", "2", "0", "", "j a"],
+  ]
+
+  separator = [",", ";", "\t"][rng.below(3)]
+  plain = lines.map(line => line.map(cell => as_saved(cell)).join(",")).join("\n")
+  notes = ["", "notes", "Notes ", "7", "my\nnotes", "a,b,c,d,e,f,g,h", "a;b;c;d;e;f;g;h", "\u{1b}"]
+  for _ in 0..rng.below(4) {
+    at = rng.below(lines[0].size + 1)
+    for edit line in lines { line.insert(at, notes[rng.below(notes.size)]) }
+  }
+
+  var written = lines.map(line => line.map(cell => as_saved(cell)).join(separator))
+  if rng.chance(0.5) {
+    written[2] = [" ", separator, "{separator} {separator}"][rng.below(3)]
+  }
+
+  expect read(written.join("\n")) == read(plain)
 }
