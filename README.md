@@ -51,7 +51,7 @@ cells, and other columns are ignored.
 | `words`, `bar` | Optional, and only printed. |
 
 An excerpt never crosses a change of scene or a blank row, so leave a blank row where someone else
-sings.
+sings. It may have a note in a column of your own.
 
 **The targets** have the columns `target`, a symbol or a sequence such as `ç t`, and `lessons`, the
 least number of separate lessons that it should be in.

@@ -26,13 +26,14 @@ pub spec fn are_linked(phrases: [Phrase]) -> Bool {
 pub fn read(text: Str) -> List<Phrase> {
   claim if succeeds { are_linked(result) }
   claim if succeeds {
-    any spreadsheet.rows(parsed, _) returned rows {
+    any spreadsheet.rows(parsed, _, _) returned rows {
       parsed == text
         and any read_phrases(given) returned found { identical(given, rows) and found == result }
     }
   }
 
-  phrases = read_phrases(spreadsheet.rows(text, ["scene", "seconds", "effort", "sounds"]))
+  required = ["scene", "seconds", "effort", "sounds"]
+  phrases = read_phrases(spreadsheet.rows(text, required, optional: ["bar", "words"]))
   if phrases.is_empty() { fail Mistake { message: "there are no phrases" } }
   phrases
 }

@@ -9,22 +9,33 @@ pub data Mistake { message: Text }
 // `number` is the one that a spreadsheet shows beside the row.
 pub type Row { pub readonly number: Int, cells: Map<Text, Text> }
 
-// Returns the rows that aren't blank. Headings may be in any case and any order.
-pub fn rows(text: Str, required_columns: [Str]) -> List<Row> {
-  (parse(text, required_columns)) catch csv.ParseError(e) {
+const separators: List<csv.Separator> = [',', ';', '\t', '|']
+
+// Returns the rows that have something in these columns, and ignores any others. Headings may be in
+// any case and any order.
+pub fn rows(text: Str, required: [Str], optional: [Str] = []) -> List<Row> {
+  (parse(text, required, optional)) catch csv.ParseError(e) {
     fail Mistake { message: "line {e.line}: {e.kind.message()}" }
   }
 }
 
-fn parse(text: Str, required_columns: [Str]) -> List<Row> {
-  // Only the headings are a safe guide, since transcriptions and words have commas and bars.
-  headings = text.trim_start().cut('\n').0
-  separator = csv.guess_separator(headings)
-  var reader = csv.named_reader(text, separator)
-  check_quotes(reader.names, reader.row_number, separator)
-  reader.rename_columns(name => unicode.trim(name).lower_ascii())
-  if required_columns.first_where(column => not reader.names.has(column)) is some(column) {
+fn parse(text: Str, required: [Str], optional: [Str]) -> List<Row> {
+  separator = find_separator(text, required)
+  var reader = csv.reader(text, separator)
+  headings = read_headings(edit reader)
+  check_quotes(reader.row, reader.row_number, separator)
+  if required.first_where(column => not headings.has(column)) is some(column) {
     fail Mistake { message: "the first row has no heading \"{column}\"" }
+  }
+
+  var positions = Map<Text, Size>()
+  for at, heading in headings {
+    if not required.has(heading) and not optional.has(heading) { continue }
+    if positions.has(heading) {
+      fail csv.ParseError { line: reader.line, kind: :duplicate_column }
+    }
+
+    positions[heading] = at
   }
 
   var found = List<Row>()
@@ -32,13 +43,34 @@ fn parse(text: Str, required_columns: [Str]) -> List<Row> {
     check_quotes(reader.row, reader.row_number, separator)
     cells = reader.row.map(cell => unicode.words(cell).join(" "))
     if cells.all(cell => cell.is_empty()) { continue }
+    if cells.size != headings.size {
+      fail csv.ParseError { line: reader.line, kind: :wrong_cell_count }
+    }
 
     var row = Row { number: reader.row_number, cells: Map() }
-    for at, name in reader.names { row.cells[name] = cells[at] }
-    found.push(row)
+    for heading, at in positions { row.cells[heading] = cells[at] }
+    if row.cells.any((_, cell) => not cell.is_empty()) { found.push(row) }
   }
 
   found
+}
+
+fn read_headings(edit reader: csv.Reader) -> List<Text> {
+  if reader.next() { reader.row.map(name => unicode.trim(name).lower_ascii()) } else { [] }
+}
+
+// The separator that gives the most of the required headings. Counting separators is only a last
+// resort, for a table that will be refused, since any cell may have commas and bars of its own.
+fn find_separator(text: Str, required: [Str]) -> csv.Separator {
+  var best = csv.guess_separator(text), most = 0
+  for separator in separators {
+    var reader = csv.reader(text, separator)
+    headings = read_headings(edit reader) catch _ { continue }
+    found = required.count(column => headings.has(column))
+    if found > most { (best, most) = (separator, found) }
+  }
+
+  best
 }
 
 // To CSV, a typed quotation mark that starts a cell runs on to the next one in its column, rows and

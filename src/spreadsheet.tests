@@ -1,7 +1,5 @@
 import random
 
-const separators: List<Text> = [",", ";", "\t"]
-
 fn as_saved(cell: Str) -> Text { "\"{cell.replace("\"", "\"\"")}\"" }
 
 // A table with a heading row, a count in the column "n", and words in the others.
@@ -32,7 +30,7 @@ test "wherever quotation marks are typed, every row is read or the table is refu
       cell = ["\"", "\"{cell}", "{cell}\""][rng.below(3)]
     }
 
-    separator = separators[rng.below(3)]
+    separator = [",", ";", "\t"][rng.below(3)]
     found = counts_in(lines.map(line => line.join(separator)).join("\n")) catch _ { continue }
 
     // If the heading swallows every row, the role and the targets are both refused as empty.
@@ -44,7 +42,21 @@ test "a spreadsheet's own quotes are read, whatever words they hold" (seed: u32)
   var rng = random.new(seed)
   words = ["", "\"Halt", "Ja, ja, ja, ja, ja\nnein, nein, nein, nein, nein", "12\n13"]
   lines = draw_table(edit rng, words)
-  separator = separators[rng.below(3)]
+  separator = [",", ";", "\t"][rng.below(3)]
   text = lines.map(line => line.map(cell => as_saved(cell)).join(separator)).join("\r\n")
   expect counts_in(text) == List.filled_by(lines.size - 1, row => "{row + 1}")
+}
+
+test "a column that's read can't be there twice, and a row can't be too short or too long" {
+  expect rows("n,w,W\n1,a,b", ["n"], optional: ["w"]) fails Mistake {
+    message: "line 1: two columns have the same name",
+  }
+
+  expect rows("n,w,notes\n{each("1,a", ",,,b")}", ["n", "w"]) fails Mistake {
+    message: "line 2: a row has a different number of cells than the header",
+  }
+}
+
+test "the separator is the one that gives the headings, though every row has more of another" {
+  expect counts_in("n;w1;a,b,c,d\n1;x;a,b,c,d\n2;x;a,b,c,d") == ["1", "2"]
 }
