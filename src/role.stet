@@ -69,6 +69,14 @@ fn read_phrases(rows: [Row]) -> List<Phrase> {
     }
   }
 
+  // So do the bar and the words that are printed with it.
+  claim if succeeds {
+    every at, row in rows {
+      (if row.text("bar") returns cell { cell == result[at].bar })
+        and if row.text("words") returns cell { cell == result[at].words }
+    }
+  }
+
   var phrases = List<Phrase>()
   for row in rows {
     phrase = read_phrase(row, phrases.last())
