@@ -22,7 +22,7 @@ pub fn rows(text: Str, required: [Str], optional: [Str] = []) -> List<Row> {
 fn parse(text: Str, required: [Str], optional: [Str]) -> List<Row> {
   separator = find_separator(text, required)
   var reader = csv.reader(text, separator)
-  headings = read_headings(edit reader)
+  headings = read_headings(edit reader, separator)
   check_quotes(reader.row, reader.row_number, separator)
   if required.first_where(column => not headings.has(column)) is some(column) {
     fail Mistake { message: "the first row has no heading \"{column}\"" }
@@ -55,8 +55,11 @@ fn parse(text: Str, required: [Str], optional: [Str]) -> List<Row> {
   found
 }
 
-fn read_headings(edit reader: csv.Reader) -> List<Text> {
-  if reader.next() { reader.row.map(name => unicode.trim(name).lower_ascii()) } else { [] }
+// A heading that has the separator in it isn't trimmed, or stray quotes around tabs could make one
+// that's required.
+fn read_headings(edit reader: csv.Reader, separator: csv.Separator) -> List<Text> {
+  if not reader.next() { return [] }
+  reader.row.map(name => if name.has(separator) { name } else { unicode.trim(name).lower_ascii() })
 }
 
 // The separator that gives the most of the required headings. Counting separators is only a last
@@ -65,7 +68,7 @@ fn find_separator(text: Str, required: [Str]) -> csv.Separator {
   var best = csv.guess_separator(text), most = 0
   for separator in separators {
     var reader = csv.reader(text, separator)
-    headings = read_headings(edit reader) catch _ { continue }
+    headings = read_headings(edit reader, separator) catch _ { continue }
     found = required.count(column => headings.has(column))
     if found > most { (best, most) = (separator, found) }
   }

@@ -60,3 +60,9 @@ test "a column that's read can't be there twice, and a row can't be too short or
 test "the separator is the one that gives the headings, though every row has more of another" {
   expect counts_in("n;w1;a,b,c,d\n1;x;a,b,c,d\n2;x;a,b,c,d") == ["1", "2"]
 }
+
+test "quotes that join the headings to the first row don't make a heading" {
+  expect counts_in("w1\t\"\tn\n\t\"\t1\nHalt\tmein Herr\t2") fails Mistake {
+    message: `the first row has no heading "n"`,
+  }
+}
