@@ -34,7 +34,7 @@ six sheets, of which this is the top of the first and the end of the report:
 
 To give each lesson its own limit, list them: `--minutes 0.5,0.5,0.5,1,1,1`. The exit code is 0 when
 the sheets are printed, even if a target is short, 2 for a mistake in the options or files, and 3 if
-the output couldn't be written.
+the output couldn't be written. A closed pipe, as with `| head`, ends it quietly with 141.
 
 ## The two files
 Both are CSV in UTF-8, with headings in the first row. Commas, semicolons or tabs may separate the
@@ -97,10 +97,12 @@ course, the short list, and the text of each tally, summary row, marked transcri
 
 Only tested:
 - That splitting, which includes numbering the rows and turning minutes into milliseconds, and
-  making the list of targets from its rows.
+  making the list of targets from its rows. Drawn tables check that stray quotation marks lose no
+  row, and that other columns change nothing.
 - Putting the pieces in the right places on the page, and writing the times, totals, averages and
   lesson numbers. Two scripts check the sheets against the input, for 1,500 short roles and for one
-  of 3,000 phrases, which takes a few seconds at most to plan.
+  of 3,000 phrases, which takes a few seconds at most to plan. A role of that size can take 20 to 50
+  seconds with excerpts of an hour, or with targets that ask for hundreds of lessons.
 - That the search finds the best coverage, and is right when it says that none is better. It's
   compared with trying every plan, for up to twelve phrases in six lessons, with sounds and
   sequences as targets.
