@@ -32,3 +32,26 @@ test "the limits and the number of lessons are named as causes" {
 
     """)
 }
+
+test "a typed g is the IPA's, and each is printed as it was typed" {
+  expect printed(["4,1,ɡ uː t / g a n s / g ɑ"], ["g,1", "a,1"]).contains("""
+    Targets: [g] ×3, [a] ×1
+           [ɡ] uː t / [g] [a] n s / [g] ɑ
+
+    """)
+}
+
+test "a colon is a length mark" {
+  expect printed(["4,1,z eː / z e: / z e / ɡ u: t"], ["eː,1", "e,1", "g uː,1"]).contains("""
+    Targets: [eː] ×2, [e] ×1, [g uː] ×1
+           z [eː] / z [e:] / z [e] / [ɡ u:] t
+
+    """)
+}
+
+test "the hint finds a target's letters however they were typed" {
+  expect printed(["4,1,a / ɡuːt"], ["a,1", "g u:,1"]).ends_with("""
+    [g u:] is in 0 of 1 lesson. The role never has it. Its letters are in row 2, but not as these whole symbols.
+
+    """)
+}

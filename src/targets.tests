@@ -15,6 +15,10 @@ test "a mistake says where it is" {
   expect mistake_in("a,0") == `row 2: "lessons" has to be a whole number from 1 up, and not "0"`
 }
 
+test "two spellings of a target are one target listed twice" {
+  expect mistake_in("ɡ eː,1\ng e:,1") == "row 3: the target g e: is already listed"
+}
+
 test "ditto marks in the notes don't hide a target" {
   text = "target,lessons,note\nç,5,hard\nx,4,\"\nyː,3,\"\n"
   expect read(text) fails Mistake {
