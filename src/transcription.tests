@@ -1,3 +1,5 @@
+import random
+
 fn find(written: Str, target: Str) -> List<Int> {
   occurrences(Transcription.read(written).symbols, Transcription.read(target).symbols)
 }
@@ -44,4 +46,49 @@ test "neighbors get their own brackets, and overlapping spans share them" {
 test "what's shown reads back as the same symbols" (written: Text) {
   sounds = Transcription.read(written) catch _ { return }
   expect Transcription.read(sounds.marked([])) == sounds
+}
+
+// Each list has the ways to type one sound. Unicode has a single character for g with a caron, and
+// none for ɡ with one.
+const spellings: List<List<Text>> = [
+  ["ɡ", "g"],
+  ["ɡː", "ɡ:", "gː", "g:"],
+  ["ŋ͡ɡ", "ŋ͡g"],
+  ["ɡ\u{30c}", "g\u{30c}", "\u{1e7}"],
+  ["eː", "e:"],
+  ["eːː", "e:ː", "e::"],
+  ["eːɐ", "e:ɐ"],
+  ["e"],
+  ["eˑ"],
+  ["a"],
+  ["ɑ"],
+  ["G"],
+  ["ɢ"],
+]
+
+fn type_out(edit rng: random.Rng, sounds: [Int]) -> Text {
+  var written = ""
+  for at, sound in sounds {
+    if at > 0 { written.add([" ", " / ", ".", " ˈ", ", "][rng.below(5)]) }
+    ways = spellings[sound]
+    written.add(ways[rng.below(ways.size)])
+  }
+
+  written
+}
+
+test "sounds are found however they're typed, and shown as they were typed" (seed: u32) {
+  var rng = random.new(seed)
+  for first in 0..spellings.size {
+    pair = [first, rng.below(spellings.size)]
+    sung = List.filled_by(6, _ => pair[rng.below(2)])
+    wanted = List.filled_by(1 + rng.below(3), _ => pair[rng.below(2)])
+    starts = List
+      .filled_by(sung.size - wanted.size + 1, at => at)
+      .filter(at => sung[at..at + wanted.size] == wanted)
+
+    written = type_out(edit rng, sung)
+    expect find(written, type_out(edit rng, wanted)) == starts
+    expect Transcription.read(written).marked([]) == unicode.nfc(written)
+  }
 }

@@ -3,8 +3,10 @@ given, with none of the program's own code. The scripts beside this file use it.
 import os
 import re
 import subprocess
+import unicodedata
 from dataclasses import dataclass
 from fractions import Fraction
+from functools import cache
 from itertools import permutations
 
 EMPTY = float("inf")  # the crowding of a lesson with nothing in it
@@ -16,7 +18,7 @@ class Phrase:
     scene: str
     ms: int
     effort: int
-    sounds: list
+    sounds: list  # the symbols, as they're typed
     gaps: list  # what's written before each symbol, and after the last
     words: str = ""
 
@@ -47,10 +49,18 @@ def counted(number, noun):
     return f"{number:,} {noun}{'' if number == 1 else 's'}"
 
 
+@cache
+def in_ipa(*symbols):
+    """A g is ɡ, whatever accents it has, and a colon is ː."""
+    same = str.maketrans("g:", "ɡː")
+    apart = [unicodedata.normalize("NFD", symbol) for symbol in symbols]
+    return [unicodedata.normalize("NFC", symbol.translate(same)) for symbol in apart]
+
+
 def spans(phrase, name):
-    symbols = name.split()
-    places = [(at, at + len(symbols)) for at in range(len(phrase.sounds))]
-    return [(start, end) for start, end in places if phrase.sounds[start:end] == symbols]
+    sounds, symbols = in_ipa(*phrase.sounds), in_ipa(*name.split())
+    places = [(at, at + len(symbols)) for at in range(len(sounds))]
+    return [(start, end) for start, end in places if sounds[start:end] == symbols]
 
 
 def times_sung(phrases, name):
@@ -172,12 +182,18 @@ def supply(phrases, limits):
     return sum(place(lesson, set()) for lesson in range(len(limits)))
 
 
+def hint(name, role):
+    letters = "".join(in_ipa(*name.split()))
+    rows = [p.row for p in role if letters in "".join(in_ipa(*p.sounds))]
+    return f" Its letters are in row {rows[0]}, but not as these whole symbols." if rows else ""
+
+
 def reason(name, asked, given, role, limits):
     having = [p for p in role if spans(p, name)]
     phrases = counted(len(having), "phrase")
     alone = min(supply(having, limits), asked)
     if not having:
-        return "The role never has it."
+        return "The role never has it." + hint(name, role)
     if given == len(having):
         return f"The role has it in only {phrases}."
     if given == len(limits):
@@ -209,8 +225,7 @@ def check_report(summary, short_list, lessons, role, targets, limits):
         for name, given in short.items()
     ]
     listing, _, verdict = short_list.rstrip("\n").partition("\n\n")
-    without_hints = re.sub(r" Its letters are in row .*", "", listing)
-    assert without_hints.split("\n") == ["Short", "=====", *lines], (short_list, lines)
+    assert listing.split("\n") == ["Short", "=====", *lines], (short_list, lines)
     assert bool(verdict) == ("competes" in listing), short_list
     return short
 

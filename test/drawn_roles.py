@@ -1,12 +1,15 @@
 #!/usr/bin/env python3
 """Checks the sheets for many short roles, with all that a coach may write in one: fractions of
-seconds, marks, blank rows, scenes that come back, overlapping sequences and unequal limits."""
+seconds, marks, blank rows, scenes that come back, overlapping sequences and unequal limits. Each is
+then typed another way, which has to give the same course."""
 import random
+from dataclasses import replace
 
 from checker import Phrase, check_course
 
-SYMBOLS = ["a", "aː", "t", "t͡s", "ç", "|"]
+SYMBOLS = ["a", "aː", "t", "t͡s", "ç", "ɡ", "|"]
 GAPS = [" ", " ", " ", " / ", " ˈ", " / ˌ", ".", ", ", "‿"]
+KEYS = {"ɡ": "ɡg", "ː": "ː:"}
 
 
 def draw_role(rng):
@@ -27,6 +30,21 @@ def draw_limit(rng):
     return rng.choice([3000, 4500, 6000, 9000, 12_060, 75_000]), rng.choice([0, 3, 4, 6, 9, 40])
 
 
+def retype(rng, text):
+    return "".join(rng.choice(KEYS.get(letter, letter)) for letter in text)
+
+
+def retype_phrase(rng, phrase):
+    return replace(phrase, sounds=[retype(rng, symbol) for symbol in phrase.sounds])
+
+
+def outcome(role, targets, limits, longest_ms):
+    """The rows of each lesson, and the lessons that each short target was given."""
+    short, lessons = check_course(role, targets, limits, longest_ms)
+    rows = [[p.row for p in lesson.phrases] for lesson in lessons]
+    return rows, [short.get(name) for name in targets]
+
+
 for seed in range(1500):
     rng = random.Random(seed)
     role = draw_role(rng)
@@ -34,7 +52,11 @@ for seed in range(1500):
     targets = {name: rng.randint(1, 5) for name in names}
     usual = draw_limit(rng)
     limits = [rng.choice([usual, draw_limit(rng)]) for _ in range(rng.randint(1, 6))]
+    longest_ms = rng.choice([None, 1, 4500, 7500, 9001])
+    typed_role = [retype_phrase(rng, phrase) for phrase in role]
+    typed_targets = {retype(rng, name): lessons for name, lessons in targets.items()}
     try:
-        check_course(role, targets, limits, rng.choice([None, 1, 4500, 7500, 9001]))
+        expected = outcome(role, targets, limits, longest_ms)
+        assert outcome(typed_role, typed_targets, limits, longest_ms) == expected
     except AssertionError as error:
         raise AssertionError(f"with seed {seed}") from error
