@@ -1,10 +1,6 @@
 # Notes
 
 ## Open questions about the spec
-- **Should symbols that look alike match?** Taken as no. So on the example, which has the IPA's `ɡ`,
-  a target typed as `g` gets "The role never has it", with no hint. The same goes for `e:` and `eː`.
-  If a role mixes the two, one kind isn't counted, and nothing says so. They could be folded or
-  refused.
 - **Is other punctuation part of a symbol?** Taken as yes, since some alphabets use `!`, `?` and `'`
   for sounds. So `ç!` and `'ç` aren't counted as `ç`, and there's only a hint if the role has no
   plain `ç` at all. They could be marks, as the comma is.
@@ -31,7 +27,8 @@
 - A target's marks are dropped, so `ˈa` is every `a`, and `t / t` is every `t t`.
 - Occurrences may overlap, so `a a` is in `a a a` twice. Targets that overlap share one pair of
   brackets on the sheet, and each is still counted.
-- An accent matches whether it's typed as one character or two. Nothing else is folded.
+- An accent matches whether it's typed as one character or two, and is printed as one where
+  Unicode has one. A `g` with an accent, such as `ǧ`, is the same as `ɡ` with that accent.
 - A transcription with a square bracket or an invisible character is refused, and so is a target
   that's listed twice.
 - A quoted cell may have line breaks, but one that looks like the end of its row and the start of

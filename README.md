@@ -60,6 +60,11 @@ A symbol is matched whole, so `e` isn't found in `eː`, nor `t` in `t͡s`. The m
 printed but aren't sounds, and a sequence runs across them. It doesn't run from one phrase into the
 next, or across a pause that you write as a symbol of its own, such as `|`.
 
+The letters `g` and `ɡ` are the same, and so are the length marks `:` and `ː`, in both files, alone
+or within a symbol. So a colon is never punctuation, and two targets that differ only in these ways
+are refused as one target listed twice. No other letters are taken as the same: `a` isn't `ɑ`.
+Transcriptions and targets are printed with the letters that you typed.
+
 ## How it chooses
 1. It gets each target into its lessons, and uses no phrase twice. If they can't all be met, it
    tries to give every target one lesson, then to meet as many requests in full as it can, and then

@@ -1,19 +1,20 @@
 // The sounds and sequences that need work.
 import ./spreadsheet { Mistake }
 
-// `lessons` is the number of separate lessons that it should appear in.
-pub data Target { symbols: List<Text>, lessons: Int } where symbols.size >= 1 and lessons >= 1
-
-pub fn Target.name(self) -> Text { @symbols.join(" ") }
+pub data Target {
+  name: Text,           // its symbols as the coach typed them
+  symbols: List<Text>,  // in their standard spelling, for matching
+  lessons: Int,         // the number of separate lessons that it should appear in
+} where symbols.size >= 1 and lessons >= 1
 
 pub fn read(text: Str) -> List<Target> {
   var targets = List<Target>()
   for row in spreadsheet.rows(text, ["target", "lessons"]) {
-    symbols = row.transcription("target").symbols
+    sounds = row.transcription("target")
     lessons = row.number_in("lessons", "a whole number from 1 up", read_lesson_count)
-    target = Target { symbols, lessons }
+    target = Target { name: sounds.typed.join(" "), symbols: sounds.symbols, lessons }
     if targets.any(earlier => earlier.symbols == target.symbols) {
-      fail row.mistake("the target {target.name()} is already listed")
+      fail row.mistake("the target {target.name} is already listed")
     }
 
     targets.push(target)

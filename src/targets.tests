@@ -4,8 +4,10 @@ fn mistake_in(rows: Str) -> Text {
 }
 
 test "reads sounds and sequences" {
-  expect read("target,lessons\nç,4\n ˈʃ  t ,2\n")
-    == [Target { symbols: ["ç"], lessons: 4 }, Target { symbols: ["ʃ", "t"], lessons: 2 }]
+  expect read("target,lessons\nç,4\n ˈʃ  t ,2\n") == [
+    Target { name: "ç", symbols: ["ç"], lessons: 4 },
+    Target { name: "ʃ t", symbols: ["ʃ", "t"], lessons: 2 },
+  ]
 }
 
 test "a mistake says where it is" {

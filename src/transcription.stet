@@ -3,8 +3,11 @@ import unicode
 
 // `gaps[i]` is what's written before `symbols[i]`, and the last gap is what follows them all. Gaps
 // hold spaces and marks, which are shown on the sheets but never matched.
-pub type Transcription { pub readonly symbols: List<Text>, gaps: List<Text> }
-  where gaps.size == symbols.size + 1
+pub type Transcription {
+  pub readonly symbols: List<Text>,  // in their standard spelling, for matching
+  pub readonly typed: List<Text>,    // the same symbols in the coach's spelling, for printing
+  gaps: List<Text>,
+} where typed.size == symbols.size and gaps.size == symbols.size + 1
 
 // The symbols from `start` up to, but not including, `end`.
 pub data Span { start: Int, end: Int }
@@ -18,16 +21,22 @@ pub table Problem | message: Str {
 // Word breaks, syllable breaks, stress, liaison and commas aren't sounds.
 fn is_mark(c: Char) -> Bool { c is '/' | '.' | 'ˈ' | 'ˌ' | '‿' | ',' }
 
+// Writes a keyboard's g and colon as the IPA's ɡ and ː. Accents are taken off and put back, since
+// a composed letter such as ǧ hides a g.
+fn standard_spelling(symbol: Str) -> Text {
+  unicode.nfc(unicode.nfd(symbol).replace("g", "ɡ").replace(":", "ː"))
+}
+
 // Symbols are whatever stands between spaces and marks. They're kept in Unicode's composed form,
 // so that ç is the same symbol however it was typed.
 pub fn Transcription.read(written: Str) -> Transcription {
-  var symbols = List<Text>(), gaps = List<Text>(), gap = "", symbol = ""
+  var typed = List<Text>(), gaps = List<Text>(), gap = "", symbol = ""
   for c in unicode.words(unicode.nfc(written)).join(" ").chars {
     if c is '[' | ']' { fail Problem.bracket }
     if c.is_unsafe_to_print() or unicode.is_default_ignorable(c) { fail Problem.invisible }
 
     if c == ' ' or is_mark(c) {
-      if not symbol.is_empty() { symbols.push(replace(edit symbol, "")) }
+      if not symbol.is_empty() { typed.push(replace(edit symbol, "")) }
       gap.push_char(c)
     } else {
       if symbol.is_empty() { gaps.push(replace(edit gap, "")) }
@@ -35,10 +44,10 @@ pub fn Transcription.read(written: Str) -> Transcription {
     }
   }
 
-  if not symbol.is_empty() { symbols.push(symbol) }
-  if symbols.is_empty() { fail Problem.no_symbols }
+  if not symbol.is_empty() { typed.push(symbol) }
+  if typed.is_empty() { fail Problem.no_symbols }
   gaps.push(gap)
-  Transcription { symbols, gaps }
+  Transcription { symbols: typed.map(each => standard_spelling(each)), typed, gaps }
 }
 
 pub spec fn stands_at(symbols: [Text], target: [Text], start: Int) -> Bool {
@@ -98,7 +107,7 @@ spec fn bracketed(symbol: [u8], spans: [Span], at: Int) -> [u8] {
 spec fn marked_up_to(sounds: Transcription, spans: [Span], count: Int) -> [u8] {
   if count <= 0 or count > sounds.symbols.size { return [] }
   at = count - 1
-  marked_up_to(sounds, spans, at) + sounds.gaps[at] + bracketed(sounds.symbols[at], spans, at)
+  marked_up_to(sounds, spans, at) + sounds.gaps[at] + bracketed(sounds.typed[at], spans, at)
 }
 
 pub spec fn with_brackets(sounds: Transcription, spans: [Span]) -> [u8] {
@@ -121,7 +130,7 @@ pub fn Transcription.marked(self, spans: [Span]) -> Text {
   claim result == with_brackets(self, spans)
 
   var text = ""
-  for at, symbol in @symbols {
+  for at, symbol in @typed {
     invariant text == marked_up_to(self, spans, at)
 
     is_inside = spans.any(span => span.start <= at < span.end)
