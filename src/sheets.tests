@@ -55,3 +55,27 @@ test "the hint finds a target's letters however they were typed" {
 
     """)
 }
+
+test "punctuation and apostrophes are printed outside the brackets" {
+  expect printed(["4,1,ɪ ç / d ɪ ç! / 'ç iː"], ["ç,1"]).contains("""
+    Targets: [ç] ×3
+           ɪ [ç] / d ɪ [ç]! / '[ç] iː
+
+    """)
+}
+
+test "a sequence runs across punctuation and apostrophes" {
+  expect printed(["4,1,m ɪ ç?! / ’t oː; / ‘o:!"], ["ç t,1", "oː,1"]).contains("""
+    Targets: [ç t] ×1, [oː] ×2
+           m ɪ [ç?! / ’t] [oː]; / ‘[o:]!
+
+    """)
+}
+
+test "a glottal stop and an ejective keep their characters" {
+  expect printed(["4,1,? a t / m a t'! / 't a?"], ["?,1", "t,1", "t',1"]).contains("""
+    Targets: [?] ×1, [t] ×2, [t'] ×1
+           [?] a [t] / m a [t']! / '[t] a?
+
+    """)
+}

@@ -21,6 +21,11 @@ test "two spellings of a target are one target listed twice" {
   expect mistake_in("ɡ eː,1\ng e:,1") == "row 3: the target g e: is already listed"
 }
 
+test "a target's punctuation and apostrophes are dropped, like its other marks" {
+  expect read("target,lessons\n'g e:!,1")[0].name == "g e:"
+  expect mistake_in("ç,1\n’ç?,2") == "row 3: the target ç is already listed"
+}
+
 test "ditto marks in the notes don't hide a target" {
   text = "target,lessons,note\nç,5,hard\nx,4,\"\nyː,3,\"\n"
   expect read(text) fails Mistake {
