@@ -64,14 +64,29 @@ const spellings: List<List<Text>> = [
   ["ɑ"],
   ["G"],
   ["ɢ"],
+] + (with_inner_marks + without_letters).map(symbol => [symbol])
+
+// Sounds of their own, though they have characters that are marks elsewhere.
+const with_inner_marks: List<Text> = [
+  "a'", "a’", "a‘", "!a", "?a", ";a", "a!a", "a'a", "?'a", "a!'",
 ]
+
+const without_letters: List<Text> = ["?", "!", ";", "'", "‘", "’", "'?", "?'", "?!", "''", "'?'!"]
+
+fn draw_marks(edit rng: random.Rng, marks: [Str]) -> Text {
+  List.filled_by(rng.below(3), _ => marks[rng.below(marks.size)]).join("")
+}
 
 fn type_out(edit rng: random.Rng, sounds: [Int]) -> Text {
   var written = ""
   for at, sound in sounds {
     if at > 0 { written.add([" ", " / ", ".", " ˈ", ", "][rng.below(5)]) }
     ways = spellings[sound]
-    written.add(ways[rng.below(ways.size)])
+    symbol = ways[rng.below(ways.size)]
+    has_letter = not without_letters.has(symbol)
+    if has_letter { written.add(draw_marks(edit rng, ["'", "‘", "’"])) }
+    written.add(symbol)
+    if has_letter { written.add(draw_marks(edit rng, ["!", "?", ";"])) }
   }
 
   written
@@ -90,5 +105,12 @@ test "sounds are found however they're typed, and shown as they were typed" (see
     written = type_out(edit rng, sung)
     expect find(written, type_out(edit rng, wanted)) == starts
     expect Transcription.read(written).marked([]) == unicode.nfc(written)
+  }
+}
+
+test "no two different sounds are taken as the same" {
+  all_sounds = spellings.map(ways => ways[0]).join(" ")
+  for at, ways in spellings {
+    for way in ways { expect find(all_sounds, way) == [at] }
   }
 }

@@ -7,18 +7,19 @@ from dataclasses import replace
 
 from checker import Phrase, check_course
 
-SYMBOLS = ["a", "aː", "t", "t͡s", "ç", "ɡ", "|"]
+SYMBOLS = ["a", "aː", "t", "t͡s", "ç", "ɡ", "t'", "?"]
+PAUSE = "|"
 GAPS = [" ", " ", " ", " / ", " ˈ", " / ˌ", ".", ", ", "‿"]
 KEYS = {"ɡ": "ɡg", "ː": "ː:"}
 
 
-def draw_role(rng):
+def draw_role(rng, symbols):
     role, row, scene = [], 1, "Aria"
     for at in range(rng.randint(1, 16)):
         row += rng.choice([1, 1, 1, 1, 1, 1, 2, 3])
         if rng.random() < 0.15:
             scene = rng.choice(["Aria", "Duet"])
-        sounds = rng.choices(SYMBOLS, k=rng.randint(1, 6))
+        sounds = rng.choices([*symbols, PAUSE], k=rng.randint(1, 6))
         gaps = [rng.choice(["", "ˈ"]), *rng.choices(GAPS, k=len(sounds) - 1), rng.choice(["", ","])]
         ms = rng.choice([1500, 3000, 4500, rng.randint(1, 9000)])
         words = rng.choice(["", f"Words {at}"])
@@ -35,7 +36,12 @@ def retype(rng, text):
 
 
 def retype_phrase(rng, phrase):
-    return replace(phrase, sounds=[retype(rng, symbol) for symbol in phrase.sounds])
+    gaps = list(phrase.gaps)
+    for at, symbol in enumerate(phrase.sounds):
+        if symbol != "?":  # With marks on it, this would be another symbol.
+            gaps[at] += "".join(rng.choices("'‘’", k=rng.randint(0, 2)))
+            gaps[at + 1] = "".join(rng.choices("!?;", k=rng.randint(0, 2))) + gaps[at + 1]
+    return replace(phrase, sounds=[retype(rng, symbol) for symbol in phrase.sounds], gaps=gaps)
 
 
 def outcome(role, targets, limits, longest_ms):
@@ -47,8 +53,9 @@ def outcome(role, targets, limits, longest_ms):
 
 for seed in range(1500):
     rng = random.Random(seed)
-    role = draw_role(rng)
-    names = [" ".join(rng.choices(SYMBOLS[:-1], k=rng.choice([1, 1, 2, 2, 3]))) for _ in range(6)]
+    symbols = rng.sample(SYMBOLS, 5)  # With only a few, the targets are often in the role.
+    role = draw_role(rng, symbols)
+    names = [" ".join(rng.choices(symbols, k=rng.choice([1, 1, 2, 2, 3]))) for _ in range(6)]
     targets = {name: rng.randint(1, 5) for name in names}
     usual = draw_limit(rng)
     limits = [rng.choice([usual, draw_limit(rng)]) for _ in range(rng.randint(1, 6))]
