@@ -1,9 +1,9 @@
 # Notes
 
 ## Open questions about the spec
-- **Is other punctuation part of a symbol?** Taken as yes, since some alphabets use `!`, `?` and `'`
-  for sounds. So `ç!` and `'ç` aren't counted as `ç`, and there's only a hint if the role has no
-  plain `ç` at all. They could be marks, as the comma is.
+- **Is `!` or `'` still a mark if another mark parts it from its symbol,** as in `ç...!` or `'ˈç`?
+  Taken as no, since `ə.?` and `ˈ?` are how a glottal stop is written. It's a symbol of its own, so
+  the `ç` is counted, but a sequence doesn't run across it. `ç!...` and `ˈ'ç` have only marks.
 
 ## Rules that must always hold
 1. No lesson takes more minutes or more effort than I allowed it.
@@ -14,6 +14,9 @@
 6. The work goes from isolated difficulties to crowded ones.
    With unequal limits, the order of the lessons gives way to rule 1, but only where a limit forces
    it: the work only gets easier if it does in every order of these lessons that fits.
+7. Typing `g` for `ɡ` or `:` for `ː`, or putting apostrophes before or `! ? ;` after a symbol that
+   has a letter, changes no count, no choice of passages and no shortfall.
+8. A transcription on a sheet keeps the letters and marks that I typed.
 
 ## Other rules
 - No phrase comes back in a later lesson.

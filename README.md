@@ -65,6 +65,12 @@ or within a symbol. So a colon is never punctuation, and two targets that differ
 are refused as one target listed twice. No other letters are taken as the same: `a` isn't `ɑ`.
 Transcriptions and targets are printed with the letters that you typed.
 
+Any of `! ? ;` at the end of a symbol are marks too, and so are any apostrophes (`' ‘ ’`) at its
+start, so the sheet has `[ç]!` and `'[ç]`. That holds in both files, and a target's marks are
+dropped. Anywhere else in a symbol these characters are part of it, so `t'` isn't `t`. A symbol made
+of nothing but these six, such as `?` for a glottal stop, stays whole. So the `!` in `ç !` or `ç.!`
+is a symbol of its own. Other punctuation is part of the symbol that it touches: `ç…` isn't `ç`.
+
 ## How it chooses
 1. It gets each target into its lessons, and uses no phrase twice. If they can't all be met, it
    tries to give every target one lesson, then to meet as many requests in full as it can, and then

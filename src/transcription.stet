@@ -18,8 +18,21 @@ pub table Problem | message: Str {
   invisible       | "has an invisible character, which would stop a symbol from matching"
 }
 
-// Word breaks, syllable breaks, stress, liaison and commas aren't sounds.
-fn is_mark(c: Char) -> Bool { c is '/' | '.' | 'ˈ' | 'ˌ' | '‿' | ',' }
+// Spaces, word breaks, syllable breaks, stress, liaison and commas aren't sounds.
+fn is_separator(c: Char) -> Bool { c is ' ' | '/' | '.' | 'ˈ' | 'ˌ' | '‿' | ',' }
+
+// Some alphabets use these for sounds, so they're only marks at a symbol's edge.
+fn is_apostrophe(c: Char) -> Bool { c is '\'' | '‘' | '’' }
+fn is_punctuation(c: Char) -> Bool { c is '!' | '?' | ';' }
+
+// Splits what stands between separators into the stress marks, the symbol and the punctuation.
+fn split_edge_marks(piece: Str) -> (Str, Str, Str) {
+  if piece.char_list().all(c => is_apostrophe(c) or is_punctuation(c)) { return ("", piece, "") }
+
+  (stress, rest) = unicode.split_prefix_where(piece, is_apostrophe)
+  (symbol, punctuation) = unicode.split_suffix_where(rest, is_punctuation)
+  (stress, symbol, punctuation)
+}
 
 // Writes a keyboard's g and colon as the IPA's ɡ and ː. Accents are taken off and put back, since
 // a composed letter such as ǧ hides a g.
@@ -30,24 +43,29 @@ fn standard_spelling(symbol: Str) -> Text {
 // Symbols are whatever stands between spaces and marks. They're kept in Unicode's composed form,
 // so that ç is the same symbol however it was typed.
 pub fn Transcription.read(written: Str) -> Transcription {
-  var typed = List<Text>(), gaps = List<Text>(), gap = "", symbol = ""
-  for c in unicode.words(unicode.nfc(written)).join(" ").chars {
+  text = unicode.words(unicode.nfc(written)).join(" ")
+  for c in text.chars {
     if c is '[' | ']' { fail Problem.bracket }
     if c.is_unsafe_to_print() or unicode.is_default_ignorable(c) { fail Problem.invisible }
-
-    if c == ' ' or is_mark(c) {
-      if not symbol.is_empty() { typed.push(replace(edit symbol, "")) }
-      gap.push_char(c)
-    } else {
-      if symbol.is_empty() { gaps.push(replace(edit gap, "")) }
-      symbol.push_char(c)
-    }
   }
 
-  if not symbol.is_empty() { typed.push(symbol) }
+  var typed = List<Text>(), gaps = List<Text>(), gap = "", rest = text[..]
+  loop {
+    (separators, from_piece) = unicode.split_prefix_where(rest, is_separator)
+    gap.add(separators)
+    if from_piece.is_empty() { break }
+
+    (piece, after_piece) = unicode.split_prefix_where(from_piece, c => not is_separator(c))
+    (stress, symbol, punctuation) = split_edge_marks(piece)
+    gaps.push(gap + stress)
+    typed.push(symbol)
+    gap = punctuation
+    rest = after_piece
+  }
+
   if typed.is_empty() { fail Problem.no_symbols }
   gaps.push(gap)
-  Transcription { symbols: typed.map(each => standard_spelling(each)), typed, gaps }
+  Transcription { symbols: typed.map(symbol => standard_spelling(symbol)), typed, gaps }
 }
 
 pub spec fn stands_at(symbols: [Text], target: [Text], start: Int) -> Bool {

@@ -20,6 +20,15 @@ test "a sequence runs across marks, but not across a pause" {
   expect find("ɪ ç | ʃ", "ç ʃ").is_empty()
 }
 
+test "a glottal stop is still a symbol beside another mark" {
+  expect Transcription.read("b ə.? a / ˈ? a ç!, ˈ'ç").symbols
+    == ["b", "ə", "?", "a", "?", "a", "ç", "ç"]
+}
+
+test "other punctuation is part of the symbol that it touches" {
+  expect find("ç… (ç) ç- \"ç ¡ç ç: ç", "ç") == [6]
+}
+
 test "occurrences may overlap, and a long target fits nowhere" {
   expect find("a a a", "a a") == [0, 1]
   expect find("a a", "a a a").is_empty()
