@@ -101,6 +101,18 @@ test "a mistake in a file names the file" with scenarios {
   })
 }
 
+test "a length mark after a stray space is refused in either file" with scenarios {
+  problem = "has a symbol that begins with a length mark, which has to follow its sound directly"
+  with_tool(() => {
+    write_file("targets.csv", "target,lessons\ne,1\ne :,1\n")
+    expect run_with("--minutes 1 --effort 9") == refusal("targets.csv: row 3: \"target\" {problem}")
+
+    write_file("targets.csv", "target,lessons\ne,1\n")
+    write_file("role.csv", "scene,seconds,effort,sounds\nA,4,1,z e ː\n")
+    expect run_with("--minutes 1 --effort 9") == refusal("role.csv: row 2: \"sounds\" {problem}")
+  })
+}
+
 test "the largest numbers that can be read don't overflow" with scenarios {
   most = Int.max_value()
   huge = "A,{most / 1000},{most},a\n"
