@@ -123,3 +123,15 @@ test "no two different sounds are taken as the same" {
     for way in ways { expect find(all_sounds, way) == [at] }
   }
 }
+
+test "whatever parts a length mark from its sound, the transcription is refused" {
+  gap = each(" ", "\u{a0}", "\n", "/", ".", ",", "ˈ", "ˌ", "‿", "! ", " '", " ‘’")
+  ending = each("", "!", " n")
+  for way in spellings.flat_map(ways => ways) {
+    for (at, c) in unicode.char_indices(way) {
+      if c is not 'ː' | ':' { continue }
+      expect Transcription.read("z {way[..at]}{gap}{way[at..]}{ending}") fails _
+      expect Transcription.read("{way[at..]}{ending}") fails _
+    }
+  }
+}
