@@ -63,7 +63,8 @@ next, or across a pause that you write as a symbol of its own, such as `|`.
 The letters `g` and `ɡ` are the same, and so are the length marks `:` and `ː`, in both files, alone
 or within a symbol. So a colon is never punctuation, and two targets that differ only in these ways
 are refused as one target listed twice. No other letters are taken as the same: `a` isn't `ɑ`.
-Transcriptions and targets are printed with the letters that you typed.
+Transcriptions and targets are printed with the letters that you typed. A symbol that begins with a
+length mark, as in `z e ː`, is refused in either file, and the message gives its row.
 
 Any of `! ? ;` at the end of a symbol are marks too, and so are any apostrophes (`' ‘ ’`) at its
 start, so the sheet has `[ç]!` and `'[ç]`. That holds in both files, and a target's marks are

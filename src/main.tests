@@ -102,7 +102,7 @@ test "a mistake in a file names the file" with scenarios {
 }
 
 test "a length mark after a stray space is refused in either file" with scenarios {
-  problem = "has a symbol that begins with a length mark, which has to follow its sound directly"
+  problem = "has a symbol that begins with a length mark, which has to touch its sound"
   with_tool(() => {
     write_file("targets.csv", "target,lessons\ne,1\ne :,1\n")
     expect run_with("--minutes 1 --effort 9") == refusal("targets.csv: row 3: \"target\" {problem}")

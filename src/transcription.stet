@@ -16,6 +16,7 @@ pub table Problem | message: Str {
   no_symbols      | "has no symbols"
   bracket         | "has a square bracket, which the sheets keep for marking targets"
   invisible       | "has an invisible character, which would stop a symbol from matching"
+  length_mark     | "has a symbol that begins with a length mark, which has to touch its sound"
 }
 
 // Spaces, word breaks, syllable breaks, stress, liaison and commas aren't sounds.
@@ -63,9 +64,11 @@ pub fn Transcription.read(written: Str) -> Transcription {
     rest = after_piece
   }
 
-  if typed.is_empty() { fail Problem.no_symbols }
   gaps.push(gap)
-  Transcription { symbols: typed.map(symbol => standard_spelling(symbol)), typed, gaps }
+  symbols = typed.map(symbol => standard_spelling(symbol))
+  if symbols.is_empty() { fail Problem.no_symbols }
+  if symbols.any(symbol => symbol.starts_with("ː")) { fail Problem.length_mark }
+  Transcription { symbols, typed, gaps }
 }
 
 pub spec fn stands_at(symbols: [Text], target: [Text], start: Int) -> Bool {

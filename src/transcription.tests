@@ -130,8 +130,8 @@ test "whatever parts a length mark from its sound, the transcription is refused"
   for way in spellings.flat_map(ways => ways) {
     for (at, c) in unicode.char_indices(way) {
       if c is not 'ː' | ':' { continue }
-      expect Transcription.read("z {way[..at]}{gap}{way[at..]}{ending}") fails _
-      expect Transcription.read("{way[at..]}{ending}") fails _
+      expect Transcription.read("z {way[..at]}{gap}{way[at..]}{ending}") fails :length_mark
+      expect Transcription.read("{way[at..]}{ending}") fails :length_mark
     }
   }
 }
