@@ -96,7 +96,9 @@ Proved, for every run that prints its sheets:
 - A tally lists just the targets that its excerpts have, with the true ×N. In the summary, "Asked",
   "Given" and "Times sung" are the true numbers.
 - A marked transcription has brackets around every symbol of a target's occurrence, and around no
-  other symbol.
+  other symbol. Apart from those, it's the text of its cell, with single spaces and composed accents.
+- Each symbol that's printed, in a transcription or a target, is a spelling of the one that was
+  matched. Which spellings are the same is only tested.
 - A target is on the short list exactly when it's in fewer lessons than requested, and the list has
   the true number.
 - The reason is "The role never has it" exactly when no phrase has the target. Otherwise, if it has
@@ -104,13 +106,16 @@ Proved, for every run that prints its sheets:
 - A lesson's excerpts go from few different targets to many.
 - The running counts by which the search judges a plan always agree with the plan's phrases.
 
-The proofs begin after the text is split into rows, cells, numbers and symbols. They end at the
-course, the short list, and the text of each tally, summary row, marked transcription and reason.
+The proofs take as given where the text is split into rows, cells, numbers and symbols. They end at
+the course, the short list, and the text of each tally, summary row, marked transcription and reason.
 
 Only tested:
 - That splitting, which includes numbering the rows and turning minutes into milliseconds, and
   making the list of targets from its rows. Drawn tables check that stray quotation marks lose no
   row, and that other columns change nothing.
+- That typing `g`, `:`, apostrophes or punctuation changes no count, passage or shortfall. A
+  script retypes 1,500 drawn roles, and also checks the hint that a target's letters are in some row.
+- That a length mark which is parted from its sound is refused.
 - Putting the pieces in the right places on the page, and writing the times, totals, averages and
   lesson numbers. Two scripts check the sheets against the input, for 1,500 short roles and for one
   of 3,000 phrases, which takes a few seconds at most to plan. A role of that size can take 20 to 50

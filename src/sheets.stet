@@ -123,7 +123,7 @@ fn times_sung(brief: Brief, excerpts: [Excerpt], target: Target) -> Int {
   count
 }
 
-spec fn label(target: Target) -> [u8] { "[".bytes + target.name + "]" }
+spec fn label(target: Target) -> [u8] { "[".bytes + target.typed.join(" ") + "]" }
 
 fn tally(brief: Brief, excerpts: [Excerpt]) -> Text {
   // It lists each target that's sung, with its true count, and no other.
@@ -138,7 +138,7 @@ fn tally(brief: Brief, excerpts: [Excerpt]) -> Text {
   var parts = List<Text>()
   for target in brief.targets {
     count = times_sung(brief, excerpts, target)
-    if count > 0 { parts.push("[{target.name}] ×{count}") }
+    if count > 0 { parts.push("[{target.name()}] ×{count}") }
   }
 
   parts.join(", ")
@@ -162,7 +162,7 @@ fn summary_row(course: Course, target: Target) -> List<Text> {
   var times = 0
   for excerpts in course.lessons { times += times_sung(course.brief, excerpts, target) }
   numbers = if lessons.is_empty() { "none" } else { lessons.map(at => "{at + 1}").join(" ") }
-  ["[{target.name}]", "{target.lessons}", "{lessons.size}", "{times}", numbers]
+  ["[{target.name()}]", "{target.lessons}", "{lessons.size}", "{times}", numbers]
 }
 
 fn short_list(course: Course, is_best: Bool) -> Text {
@@ -173,7 +173,7 @@ fn short_list(course: Course, is_best: Bool) -> Text {
   for short in found {
     target = course.brief.targets[short.target]
     asked = target.lessons.with_noun("lesson", "lessons")
-    text.add("[{target.name}] is in {short.lessons_given} of {asked}. ")
+    text.add("[{target.name()}] is in {short.lessons_given} of {asked}. ")
     text.add("{explanation(course.brief, short)}\n")
   }
 

@@ -1,20 +1,25 @@
 // The sounds and sequences that need work.
 import ./spreadsheet { Mistake }
+import ./transcription { spells }
 
-pub data Target {
-  name: Text,           // its symbols as the coach typed them
-  symbols: List<Text>,  // in their standard spelling, for matching
-  lessons: Int,         // the number of separate lessons that it should appear in
+// `lessons` is the number of separate lessons that it should appear in.
+pub type Target {
+  pub readonly symbols: List<Text>,
+  pub readonly typed: List<Text>,
+  pub readonly lessons: Int,
 } where symbols.size >= 1 and lessons >= 1
+  claim spells(@typed, @symbols)
+
+pub fn Target.name(self) -> Text { @typed.join(" ") }
 
 pub fn read(text: Str) -> List<Target> {
   var targets = List<Target>()
   for row in spreadsheet.rows(text, ["target", "lessons"]) {
     sounds = row.transcription("target")
     lessons = row.number_in("lessons", "a whole number from 1 up", read_lesson_count)
-    target = Target { name: sounds.typed.join(" "), symbols: sounds.symbols, lessons }
+    target = Target { symbols: sounds.symbols, typed: sounds.typed, lessons }
     if targets.any(earlier => earlier.symbols == target.symbols) {
-      fail row.mistake("the target {target.name} is already listed")
+      fail row.mistake("the target {target.name()} is already listed")
     }
 
     targets.push(target)

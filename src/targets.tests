@@ -5,8 +5,8 @@ fn mistake_in(rows: Str) -> Text {
 
 test "reads sounds and sequences" {
   expect read("target,lessons\nç,4\n ˈʃ  t ,2\n") == [
-    Target { name: "ç", symbols: ["ç"], lessons: 4 },
-    Target { name: "ʃ t", symbols: ["ʃ", "t"], lessons: 2 },
+    Target { symbols: ["ç"], typed: ["ç"], lessons: 4 },
+    Target { symbols: ["ʃ", "t"], typed: ["ʃ", "t"], lessons: 2 },
   ]
 }
 
@@ -22,7 +22,7 @@ test "two spellings of a target are one target listed twice" {
 }
 
 test "a target's punctuation and apostrophes are dropped, like its other marks" {
-  expect read("target,lessons\n'g e:!,1")[0].name == "g e:"
+  expect read("target,lessons\n'g e:!,1")[0].name() == "g e:"
   expect mistake_in("ç,1\n’ç?,2") == "row 3: the target ç is already listed"
 }
 

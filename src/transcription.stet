@@ -8,6 +8,14 @@ pub type Transcription {
   pub readonly typed: List<Text>,    // the same symbols in the coach's spelling, for printing
   gaps: List<Text>,
 } where typed.size == symbols.size and gaps.size == symbols.size + 1
+  claim spells(@typed, @symbols)
+
+// Each symbol that's printed is a spelling of the one that's matched in its place.
+pub spec fn spells(typed: [Text], symbols: [Text]) -> Bool {
+  typed.size == symbols.size and every at, symbol in typed {
+    if standard_spelling(symbol) returns standard { standard == symbols[at] }
+  }
+}
 
 // The symbols from `start` up to, but not including, `end`.
 pub data Span { start: Int, end: Int }
@@ -28,6 +36,8 @@ fn is_punctuation(c: Char) -> Bool { c is '!' | '?' | ';' }
 
 // Splits what stands between separators into the stress marks, the symbol and the punctuation.
 fn split_edge_marks(piece: Str) -> (Str, Str, Str) {
+  claim result.0.bytes + result.1 + result.2 == piece
+
   if piece.char_list().all(c => is_apostrophe(c) or is_punctuation(c)) { return ("", piece, "") }
 
   (stress, rest) = unicode.split_prefix_where(piece, is_apostrophe)
@@ -41,10 +51,21 @@ fn standard_spelling(symbol: Str) -> Text {
   unicode.nfc(unicode.nfd(symbol).replace("g", "ɡ").replace(":", "ː"))
 }
 
-// Symbols are whatever stands between spaces and marks. They're kept in Unicode's composed form,
-// so that ç is the same symbol however it was typed.
+// Leaves single spaces, and Unicode's composed form, so that ç is the same however it was typed.
+fn tidy(written: Str) -> Text { unicode.words(unicode.nfc(written)).join(" ") }
+
+// The first `count` symbols, each with the gap before it.
+spec fn joined(gaps: [Text], typed: [Text], count: Int) -> [u8] {
+  if count <= 0 or count > gaps.size or count > typed.size { return [] }
+  joined(gaps, typed, count - 1) + gaps[count - 1] + typed[count - 1]
+}
+
+// Symbols are whatever stands between spaces and marks.
 pub fn Transcription.read(written: Str) -> Transcription {
-  text = unicode.words(unicode.nfc(written)).join(" ")
+  // Apart from its brackets, what's shown is what was typed.
+  claim if succeeds { with_brackets(result, []) == tidy(written) }
+
+  text = tidy(written)
   for c in text.chars {
     if c is '[' | ']' { fail Problem.bracket }
     if c.is_unsafe_to_print() or unicode.is_default_ignorable(c) { fail Problem.invisible }
@@ -52,6 +73,8 @@ pub fn Transcription.read(written: Str) -> Transcription {
 
   var typed = List<Text>(), gaps = List<Text>(), gap = "", rest = text[..]
   loop {
+    invariant gaps.size == typed.size and joined(gaps, typed, typed.size) + gap + rest == text
+
     (separators, from_piece) = unicode.split_prefix_where(rest, is_separator)
     gap.add(separators)
     if from_piece.is_empty() { break }
@@ -68,7 +91,9 @@ pub fn Transcription.read(written: Str) -> Transcription {
   symbols = typed.map(symbol => standard_spelling(symbol))
   if symbols.is_empty() { fail Problem.no_symbols }
   if symbols.any(symbol => symbol.starts_with("ː")) { fail Problem.length_mark }
-  Transcription { symbols, typed, gaps }
+  sounds = Transcription { symbols, typed, gaps }
+  proof no_spans_add_nothing(sounds, sounds.typed.size)
+  sounds
 }
 
 pub spec fn stands_at(symbols: [Text], target: [Text], start: Int) -> Bool {
@@ -133,6 +158,12 @@ spec fn marked_up_to(sounds: Transcription, spans: [Span], count: Int) -> [u8] {
 
 pub spec fn with_brackets(sounds: Transcription, spans: [Span]) -> [u8] {
   marked_up_to(sounds, spans, sounds.symbols.size) + sounds.gaps[sounds.symbols.size]
+}
+
+proof fn no_spans_add_nothing(sounds: Transcription, count: Size) {
+  claim marked_up_to(sounds, [], count) == joined(sounds.gaps, sounds.typed, count)
+
+  if count > 0 { no_spans_add_nothing(sounds, count - 1) }
 }
 
 // To someone who reads from the left, one bracket is open at a symbol that's in a span, and none at
