@@ -71,6 +71,7 @@ start, so the sheet has `[ç]!` and `'[ç]`. That holds in both files, and a tar
 dropped. Anywhere else in a symbol these characters are part of it, so `t'` isn't `t`. A symbol made
 of nothing but these six, such as `?` for a glottal stop, stays whole. So the `!` in `ç !` or `ç.!`
 is a symbol of its own. Other punctuation is part of the symbol that it touches: `ç…` isn't `ç`.
+If semicolons separate your cells, a cell with a `;` needs CSV's quotes, which a spreadsheet adds.
 
 ## How it chooses
 1. It gets each target into its lessons, and uses no phrase twice. If they can't all be met, it
