@@ -1,15 +1,14 @@
 # Notes
 
 ## Open questions about the spec
-- **Is `!` or `'` still a mark if another mark parts it from its symbol,** as in `ç...!` or `'ˈç`?
-  Taken as no, since `ə.?` and `ˈ?` are how a glottal stop is written. It's a symbol of its own, so
-  the `ç` is counted, but a sequence doesn't run across it. `ç!...` and `ˈ'ç` have only marks.
+None.
 
 ## Rules that must always hold
 1. No lesson takes more minutes or more effort than I allowed it.
 2. Every excerpt is an unbroken run of whole phrases from one scene, and no phrase is set twice.
-3. A target is counted and marked wherever its whole symbols stand in a row, and nowhere else.
-4. Each target is in as many separate lessons as I asked for, or I'm told that it's short.
+3. A target is counted and marked wherever its whole symbols stand in a row in the place that I
+   asked for, and nowhere else.
+4. Each target or group is in as many separate lessons as I asked for, or I'm told that it's short.
 5. I'm never told that nothing better is possible when a better plan exists.
 6. The work goes from isolated difficulties to crowded ones.
    With unequal limits, the order of the lessons gives way to rule 1, but only where a limit forces
@@ -17,6 +16,7 @@
 7. Typing `g` for `ɡ` or `:` for `ː`, or putting apostrophes before or `! ? ;` after a symbol that
    has a letter, changes no count, no choice of passages and no shortfall.
 8. A transcription on a sheet keeps the letters and marks that I typed.
+9. A group counts each stretch of symbols once, however many of its members match it.
 
 ## Other rules
 - No phrase comes back in a later lesson.
@@ -27,13 +27,21 @@
   force a dip in the different targets per excerpt.
 - Once every target has a lesson, one request met in full is worth more than several nearly met. So
   two targets that each ask for three of four places get three and one.
-- A target's marks are dropped, so `ˈa` is every `a`, and `t / t` is every `t t`.
+- A target's marks are dropped, so `ˈa` is every `a`, and `t / t` is every `t t`. Only its `place`
+  says where in a word it has to be.
+- A `!` or `'` that another mark parts from its symbol, as in `t...!` or `'ˈç`, is a symbol of its
+  own, like the glottal stop in `ə.?`. So a sequence doesn't run across it, and that `t` isn't final.
+- A pause ends a word only if it's the whole symbol `|` or `‖`, so `||` and `t|` don't.
+- A target with a place is refused if no phrase has `/` or `‿`, even if the role has pauses. The
+  message names the first row with a place, once the targets have no other mistake.
+- Capitals tell two groups' names apart. Spare spaces don't, and nor does how an accent is typed.
+- A group with one member is still a group, and has its member's row in the summary.
 - Occurrences may overlap, so `a a` is in `a a a` twice. Targets that overlap share one pair of
   brackets on the sheet, and each is still counted.
 - An accent matches whether it's typed as one character or two, and is printed as one where
   Unicode has one. A `g` with an accent, such as `ǧ`, is the same as `ɡ` with that accent.
-- A transcription with a square bracket or an invisible character is refused, and so is a target
-  that's listed twice.
+- A transcription with a square bracket or an invisible character is refused. So are the same symbols
+  and place twice in one group, or twice outside groups.
 - A quoted cell may have line breaks, but one that looks like the end of its row and the start of
   another is refused. Typed quotation marks and ditto marks would otherwise hide rows.
 - Seconds and minutes are above 0, with a decimal point and at most three decimals.
