@@ -38,6 +38,22 @@ test "any kind of space separates symbols" {
   expect Transcription.read(" a\u{a0}b\t\n c ").marked([]) == "a b c"
 }
 
+fn word_edges(written: Str) -> List<Int> {
+  sounds = Transcription.read(written)
+  List.filled_by(sounds.symbols.size + 1, at => at).filter(at => sounds.is_word_edge(at))
+}
+
+test "a word ends at a slash, at a liaison, beside a pause and at the ends of the phrase" {
+  expect word_edges("a b{each("/", " / ", "‿", "!, / ˈ'", ".‿ˌ", " // ")}c d") == [0, 2, 4]
+  expect word_edges("a b {each("|", "‖", "|,")} c d") == [0, 2, 3, 5]
+  expect word_edges(each("a b", "/ a b ‿")) == [0, 2]
+}
+
+test "nothing else ends a word" {
+  expect word_edges("a{each(" ", ", ", ".", "...", " ˈ", " ˌ", "! ", "; '", "| ")}b") == [0, 2]
+  expect word_edges("a {each("||", "!", "?", "-", "ǀ", "ǁ")} b") == [0, 3]
+}
+
 test "what can't be matched or marked is refused" {
   expect Transcription.read(" / ˈ") fails :no_symbols
   expect Transcription.read("[a b]") fails :bracket
