@@ -1,19 +1,16 @@
 // All that the coach asks for, and an index of where the role has each target.
 import ./load { Amount, Load }
 import ./role { Phrase, are_linked }
-import ./targets { Target }
-import ./transcription { occurrences, stands_at, times_in }
+import ./targets { Target, occurs_at, times_in }
 
 // A phrase has this target `count` times.
 pub data Hit { target: Size, count: Int }
 
-pub spec fn times_sung_in(phrase: Phrase, target: Target) -> Int {
-  times_in(phrase.sounds.symbols, target.symbols)
-}
+pub spec fn times_sung_in(phrase: Phrase, target: Target) -> Int { times_in(phrase.sounds, target) }
 
 pub spec fn is_sung_in(phrase: Phrase, target: Target) -> Bool {
   any start in 0..phrase.sounds.symbols.size {
-    stands_at(phrase.sounds.symbols, target.symbols, start)
+    any end in 0..phrase.sounds.symbols.size + 1 { occurs_at(phrase.sounds, target, start, end) }
   }
 }
 
@@ -84,7 +81,7 @@ pub fn Brief.new(
     for target, wanted in targets {
       invariant are_hits_of(hits[at], phrase, targets[..target])
 
-      count = occurrences(phrase.sounds.symbols, wanted.symbols).size
+      count = wanted.occurrences(phrase.sounds).size
       if count == 0 { continue }
       hits[at].push(Hit { target, count })
       sources[target].push(at)

@@ -18,6 +18,12 @@ fn with_tool(scene: fn()) {
 
 fn run_with(options: Str) -> CommandResult { run_command("role.csv targets.csv {options}") }
 
+fn run_on(phrases: Str, wanted: Str, lessons: Int = 1) -> CommandResult {
+  write_file("role.csv", phrases)
+  write_file("targets.csv", wanted)
+  run_with("--lessons {lessons} --minutes 1 --effort 9")
+}
+
 fn refusal(message: Str) -> CommandResult {
   CommandResult { exit_code: 2, stderr: "diction: {message}\n" }
 }
@@ -137,5 +143,100 @@ test "a damaged role is planned or refused" (position: u16, new_byte: u8?) with 
     } else {
       expect run.exit_code == 2 and run.stdout == "" and run.stderr.contains("role.csv")
     }
+  })
+}
+
+test "a final sound is counted and marked only where a word ends" with scenarios {
+  phrases = """
+    scene,seconds,effort,sounds
+    A,4,1,t oː t / ˈr ɛ t.ə t! / ˈʃ a t.t ə n / ɪ s t‿ɛ s / ɡ u: t | m ʊ t ɐ / m ɪ t
+    """
+
+  wanted = """
+    target,place,lessons
+    t,Final,1
+    """
+
+  expected = """
+    Lesson 1 of 1
+    =============
+    Singing time 0:04 of 1:00, effort 1 of 9
+    Targets: [t] (final) ×5
+    Different targets per excerpt: 1.0
+
+    1. A (row 2)
+       0:04, effort 1. Targets: [t] (final) ×5
+           t oː [t] / ˈr ɛ t.ə [t]! / ˈʃ a t.t ə n / ɪ s [t]‿ɛ s / ɡ u: [t] | m ʊ t ɐ / m ɪ [t]
+
+
+    Summary
+    =======
+    Target       Asked  Given  Times sung  In lessons
+    [t] (final)      1      1           5  1
+
+
+    Every target is in as many lessons as requested.
+
+    """
+
+  with_tool(() => {
+    expect run_on(phrases, wanted) == CommandResult { stdout: expected }
+  })
+}
+
+test "the same symbols in different places are different targets" with scenarios {
+  phrases = """
+    scene,seconds,effort,sounds
+    A,4,1,oː / d a s / t oː ɐ / ɪ s t / ˈl ɪ s t ɪ ç ‖ ˈoː n ə / s t iː l
+    """
+
+  wanted = """
+    target,place,lessons
+    oː,initial,1
+    oː,final,1
+    oː,,1
+    s t,across,1
+    s t,medial,1
+    s t,initial,1
+    """
+
+  expected = """
+    Lesson 1 of 1
+    =============
+    Singing time 0:04 of 1:00, effort 1 of 9
+    Targets: [oː] (initial) ×2, [oː] (final) ×1, [oː] ×3, [s t] (across) ×1, [s t] (medial) ×1, [s t] (initial) ×1
+    Different targets per excerpt: 6.0
+
+    1. A (row 2)
+       0:04, effort 1. Targets: [oː] (initial) ×2, [oː] (final) ×1, [oː] ×3, [s t] (across) ×1, [s t] (medial) ×1, [s t] (initial) ×1
+           [oː] / d a [s / t] [oː] ɐ / ɪ s t / ˈl ɪ [s t] ɪ ç ‖ ˈ[oː] n ə / [s t] iː l
+
+
+    Summary
+    =======
+    Target           Asked  Given  Times sung  In lessons
+    [oː] (initial)       1      1           2  1
+    [oː] (final)         1      1           1  1
+    [oː]                 1      1           3  1
+    [s t] (across)       1      1           1  1
+    [s t] (medial)       1      1           1  1
+    [s t] (initial)      1      1           1  1
+
+
+    Every target is in as many lessons as requested.
+
+    """
+
+  with_tool(() => {
+    expect run_on(phrases, wanted) == CommandResult { stdout: expected }
+  })
+}
+
+const mit_dir = "scene,seconds,effort,sounds\nA,4,1,m ɪ t / d iː ɐ\n"
+
+test "a single symbol can't be across words" with scenarios {
+  with_tool(() => {
+    expect run_on(mit_dir, "target,place,lessons\nt,across,1\n")
+      == refusal(`targets.csv: row 2: "place" can't be across for a single symbol`)
   })
 }

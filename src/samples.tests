@@ -2,9 +2,11 @@
 import ./brief { Brief }
 import ./load { Amount, Load }
 import ./role
-import ./targets
+import ./targets { Target }
 
 pub fn limit(seconds: Amount, effort: Amount) -> Load { Load { ms: seconds * 1000, effort } }
+
+pub fn target_of(sounds: Str) -> Target { targets.read("target,lessons\n\"{sounds}\",1")[0] }
 
 // Each phrase is "seconds,effort,sounds", or "" for a break. Each target is "sounds,lessons".
 pub fn brief_of(phrases: [Str], wanted: [Str], limits: [Load], longest_seconds: Int = 30) -> Brief {

@@ -5,11 +5,12 @@ import ./course { Course }
 import ./crowding
 import ./draft { Excerpt }
 import ./load { Amount }
+import ./pattern { Pattern }
 import ./planner { Plan }
 import ./role { Phrase }
 import ./shortfalls { Shortfall }
-import ./targets { Target }
-import ./transcription { Span, occurrences, stands_at, with_brackets }
+import ./targets { Target, occurs_at }
+import ./transcription { Span, with_brackets }
 
 pub fn render(plan: Plan) -> Text {
   course = plan.course
@@ -65,29 +66,24 @@ fn place(phrases: [Phrase]) -> Text {
 
 fn spans_in(phrase: Phrase, targets: [Target]) -> List<Span> {
   // Every occurrence of a target has a span, and there are no others.
-  spec symbols = phrase.sounds.symbols
+  spec sounds = phrase.sounds
   claim every target in targets {
-    every start in 0..symbols.size {
-      if stands_at(symbols, target.symbols, start) {
-        any span in result {
-          span.start == start and span.end == start + target.symbols.size
+    every start in 0..sounds.symbols.size {
+      every end in 0..sounds.symbols.size + 1 {
+        if occurs_at(sounds, target, start, end) {
+          any span in result { span.start == start and span.end == end }
         }
       }
     }
   }
 
   claim every span in result {
-    any target in targets {
-      stands_at(symbols, target.symbols, span.start)
-        and span.end == span.start + target.symbols.size
-    }
+    any target in targets { occurs_at(sounds, target, span.start, span.end) }
   }
 
   var spans = List<Span>()
   for target in targets {
-    for start in occurrences(phrase.sounds.symbols, target.symbols) {
-      spans.push(Span { start, end: start + target.symbols.size })
-    }
+    for span in target.occurrences(phrase.sounds) { spans.push(span) }
   }
 
   spans
@@ -99,7 +95,7 @@ fn marked(brief: Brief, phrase: Phrase) -> Text {
   phrase.sounds.marked(spans_in(phrase, brief.targets))
 }
 
-// How often the target's whole symbols stand in a row in the excerpts' phrases.
+// How often the target occurs in the excerpts' phrases.
 spec fn true_count(phrases: [Phrase], excerpts: [Excerpt], target: Target) -> Int {
   excerpts.sum(excerpt => {
     if excerpt.first <= excerpt.end <= phrases.size {
@@ -116,14 +112,19 @@ fn times_sung(brief: Brief, excerpts: [Excerpt], target: Target) -> Int {
   var count = 0
   for excerpt in excerpts {
     for phrase in brief.phrases[excerpt.first..excerpt.end] {
-      count += occurrences(phrase.sounds.symbols, target.symbols).size
+      count += target.occurrences(phrase.sounds).size
     }
   }
 
   count
 }
 
-spec fn label(target: Target) -> [u8] { "[".bytes + target.typed.join(" ") + "]" }
+spec fn pattern_label(pattern: Pattern) -> [u8] {
+  symbols = "[".bytes + pattern.typed.join(" ") + "]"
+  if pattern.place is some(wanted) { symbols + " (" + wanted.name + ")" } else { symbols }
+}
+
+spec fn label(target: Target) -> [u8] { pattern_label(target.pattern) }
 
 fn tally(brief: Brief, excerpts: [Excerpt]) -> Text {
   // It lists each target that's sung, with its true count, and no other.
@@ -138,7 +139,7 @@ fn tally(brief: Brief, excerpts: [Excerpt]) -> Text {
   var parts = List<Text>()
   for target in brief.targets {
     count = times_sung(brief, excerpts, target)
-    if count > 0 { parts.push("[{target.name()}] ×{count}") }
+    if count > 0 { parts.push("{target.label()} ×{count}") }
   }
 
   parts.join(", ")
@@ -162,7 +163,7 @@ fn summary_row(course: Course, target: Target) -> List<Text> {
   var times = 0
   for excerpts in course.lessons { times += times_sung(course.brief, excerpts, target) }
   numbers = if lessons.is_empty() { "none" } else { lessons.map(at => "{at + 1}").join(" ") }
-  ["[{target.name()}]", "{target.lessons}", "{lessons.size}", "{times}", numbers]
+  [target.label(), "{target.lessons}", "{lessons.size}", "{times}", numbers]
 }
 
 fn short_list(course: Course, is_best: Bool) -> Text {
@@ -173,7 +174,7 @@ fn short_list(course: Course, is_best: Bool) -> Text {
   for short in found {
     target = course.brief.targets[short.target]
     asked = target.lessons.with_noun("lesson", "lessons")
-    text.add("[{target.name()}] is in {short.lessons_given} of {asked}. ")
+    text.add("{target.label()} is in {short.lessons_given} of {asked}. ")
     text.add("{explanation(course.brief, short)}\n")
   }
 
@@ -213,7 +214,7 @@ fn explanation(brief: Brief, short: Shortfall) -> Text {
 
 // Points out a likely slip, such as a transcription with no spaces between its symbols.
 fn near_miss(brief: Brief, target: Size) -> Text {
-  letters = brief.targets[target].symbols.join("")
+  letters = brief.targets[target].pattern.symbols.join("")
   phrase =
     brief.phrases.first_where(each => each.sounds.symbols.join("").contains(letters)) else return ""
   " Its letters are in row {phrase.row}, but not as these whole symbols."

@@ -5,7 +5,6 @@ import ./course { Course }
 import ./draft { Excerpt }
 import ./role { Phrase }
 import ./targets { Target }
-import ./transcription { occurrences }
 
 spec fn is_taught_in(phrases: [Phrase], lesson: [Excerpt], target: Target) -> Bool {
   any excerpt in lesson {
@@ -20,7 +19,7 @@ pub spec fn lessons_teaching(course: Course, target: Target) -> Int {
 fn phrase_has(phrase: Phrase, target: Target) -> Bool {
   claim result == is_sung_in(phrase, target)
 
-  not occurrences(phrase.sounds.symbols, target.symbols).is_empty()
+  not target.occurrences(phrase.sounds).is_empty()
 }
 
 fn lesson_has(phrases: [Phrase], lesson: [Excerpt], target: Target) -> Bool {

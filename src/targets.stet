@@ -1,32 +1,83 @@
-// The sounds and sequences that need work.
-import ./spreadsheet { Mistake }
-import ./transcription { spells }
+// The sounds and sequences that need work: reading them, and finding them in a phrase.
+import ./pattern { Pattern, is_match }
+import ./place { Place }
+import ./spreadsheet { Mistake, Row }
+import ./transcription { Span, Transcription }
 
 // `lessons` is the number of separate lessons that it should appear in.
-pub type Target {
-  pub readonly symbols: List<Text>,
-  pub readonly typed: List<Text>,
-  pub readonly lessons: Int,
-} where symbols.size >= 1 and lessons >= 1
-  claim spells(@typed, @symbols)
+pub type Target { pub readonly pattern: Pattern, pub readonly lessons: Int } where lessons >= 1
 
-pub fn Target.name(self) -> Text { @typed.join(" ") }
+pub fn Target.label(self) -> Text { @pattern.label() }
+
+// Whether the symbols from `start` up to `end` are an occurrence of the target.
+pub spec fn occurs_at(sounds: Transcription, target: Target, start: Int, end: Int) -> Bool {
+  is_match(sounds, target.pattern, start, end)
+}
+
+// Of all the stretches of symbols, how many are occurrences.
+pub spec fn times_in(sounds: Transcription, target: Target) -> Int {
+  range_list(0, sounds.symbols.size).sum(start => {
+    range_list(0, sounds.symbols.size + 1).count(end => occurs_at(sounds, target, start, end))
+  })
+}
+
+// Occurrences may overlap.
+pub fn Target.occurrences(self, sounds: Transcription) -> List<Span> {
+  // None is invented, none is missed, and none is counted twice.
+  claim every span in result { occurs_at(sounds, self, span.start, span.end) }
+  claim every start in 0..sounds.symbols.size {
+    every end in 0..sounds.symbols.size + 1 {
+      if occurs_at(sounds, self, start, end) {
+        any span in result { span.start == start and span.end == end }
+      }
+    }
+  }
+
+  claim every i, span in result {
+    every earlier in 0..i { result[earlier] != span }
+  }
+
+  claim result.size == times_in(sounds, self)
+
+  var spans = List<Span>()
+  for start in 0..sounds.symbols.size {
+    span = Span { start, end: start + @pattern.symbols.size }
+    if span.end <= sounds.symbols.size and @pattern.matches(sounds, span) { spans.push(span) }
+  }
+
+  spans
+}
 
 pub fn read(text: Str) -> List<Target> {
   var targets = List<Target>()
-  for row in spreadsheet.rows(text, ["target", "lessons"]) {
-    sounds = row.transcription("target")
+  for row in spreadsheet.rows(text, ["target", "lessons"], optional: ["place"]) {
+    wanted = read_pattern(row)
     lessons = row.number_in("lessons", "a whole number from 1 up", read_lesson_count)
-    target = Target { symbols: sounds.symbols, typed: sounds.typed, lessons }
-    if targets.any(earlier => earlier.symbols == target.symbols) {
-      fail row.mistake("the target {target.name()} is already listed")
+    if targets.any(earlier => earlier.pattern.is_same_as(wanted)) {
+      fail row.mistake("the target {wanted.name()} is already listed")
     }
 
-    targets.push(target)
+    targets.push(Target { pattern: wanted, lessons })
   }
 
   if targets.is_empty() { fail Mistake { message: "there are no targets" } }
   targets
+}
+
+fn read_pattern(row: Row) -> Pattern {
+  sounds = row.transcription("target")
+  cell = row.text("place")
+  if cell.is_empty() { return Pattern(sounds, none) }
+
+  wanted = Place.from_name(cell.lower_ascii()) else fail row.mistake(
+    "\"place\" has to be initial, medial, final, across or empty, and not \"{cell}\""
+  )
+
+  if wanted == :across and sounds.symbols.size == 1 {
+    fail row.mistake("\"place\" can't be across for a single symbol")
+  }
+
+  Pattern(sounds, wanted)
 }
 
 fn read_lesson_count(text: Str) -> Int? {

@@ -1,13 +1,13 @@
-fn mistake_in(rows: Str) -> Text {
-  _ = read("target,lessons\n{rows}") catch mistake { return mistake.message }
+fn mistake_in(rows: Str, headings: Str = "target,lessons") -> Text {
+  _ = read("{headings}\n{rows}") catch mistake { return mistake.message }
   "none"
 }
 
 test "reads sounds and sequences" {
-  expect read("target,lessons\nç,4\n ˈʃ  t ,2\n") == [
-    Target { symbols: ["ç"], typed: ["ç"], lessons: 4 },
-    Target { symbols: ["ʃ", "t"], typed: ["ʃ", "t"], lessons: 2 },
-  ]
+  found = read("target,lessons\nç,4\n ˈʃ  t ,2\n")
+  expect found.map(
+    each => (each.pattern.symbols, each.pattern.typed, each.pattern.place, each.lessons)
+  ) == [(["ç"], ["ç"], none, 4), (["ʃ", "t"], ["ʃ", "t"], none, 2)]
 }
 
 test "a mistake says where it is" {
@@ -22,7 +22,7 @@ test "two spellings of a target are one target listed twice" {
 }
 
 test "a target's punctuation and apostrophes are dropped, like its other marks" {
-  expect read("target,lessons\n'g e:!,1")[0].name() == "g e:"
+  expect read("target,lessons\n'g e:!,1")[0].label() == "[g e:]"
   expect mistake_in("ç,1\n’ç?,2") == "row 3: the target ç is already listed"
 }
 
@@ -35,4 +35,24 @@ test "ditto marks in the notes don't hide a target" {
 
 test "nor does a quotation mark in the heading" {
   expect read("target,lessons,\"\nç,5,hard\n\",4,\n") fails Mistake { .. }
+}
+
+const with_place = "target,place,lessons"
+
+test "a place may have capitals, and makes a different target of the same symbols" {
+  expect read("{with_place}\nt,Final,1\nt,,1\nt, INITIAL ,1\ns / t,medial,1")
+      .map(each => each.label())
+    == ["[t] (final)", "[t]", "[t] (initial)", "[s t] (medial)"]
+}
+
+test "a place that can't be met is refused" {
+  expect mistake_in("t,,1\nt,stressed,1", with_place)
+    == `row 3: "place" has to be initial, medial, final, across or empty, and not "stressed"`
+  expect mistake_in("{each("t", "t /", "t͡s")},across,1", with_place)
+    == `row 2: "place" can't be across for a single symbol`
+}
+
+test "the same symbols and place can't be listed twice" {
+  expect mistake_in("ɡ,final,1\nɡ,,1\ng,Final,2", with_place)
+    == "row 4: the target g (final) is already listed"
 }

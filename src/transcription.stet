@@ -1,4 +1,4 @@
-// A phrase's phonetic transcription: reading its symbols, and finding and marking targets in it.
+// A phrase's phonetic transcription: reading its symbols and words, and marking targets in it.
 import unicode
 
 // `gaps[i]` is what's written before `symbols[i]`, and the last gap is what follows them all. Gaps
@@ -122,30 +122,6 @@ pub spec fn stands_at(symbols: [Text], target: [Text], start: Int) -> Bool {
   0 <= start
     and start + target.size <= symbols.size
     and every i in 0..target.size { symbols[start + i] == target[i] }
-}
-
-pub spec fn times_in(symbols: [Text], target: [Text]) -> Int {
-  range_list(0, symbols.size).count(start => stands_at(symbols, target, start))
-}
-
-// Returns each place where the target starts. Occurrences may overlap.
-pub fn occurrences(symbols: [Text], target: [Text]) -> List<Int> {
-  // None is invented, none is missed, and none is counted twice.
-  claim every start in result { stands_at(symbols, target, start) }
-  claim every start in 0..symbols.size {
-    if stands_at(symbols, target, start) { result.has(start) }
-  }
-
-  claim every i in 1..result.size { result[i - 1] < result[i] }
-  claim result.size == times_in(symbols, target)
-
-  var starts = List<Int>()
-  for start in 0..symbols.size {
-    end = start + target.size
-    if end <= symbols.size and symbols[start..end] == target { starts.push(start) }
-  }
-
-  starts
 }
 
 spec fn is_in_span(spans: [Span], at: Int) -> Bool {

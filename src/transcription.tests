@@ -1,7 +1,8 @@
 import random
+import ./samples { target_of }
 
 fn find(written: Str, target: Str) -> List<Int> {
-  occurrences(Transcription.read(written).symbols, Transcription.read(target).symbols)
+  target_of(target).occurrences(Transcription.read(written)).map(span => span.start)
 }
 
 test "a symbol never matches part of another" {

@@ -1,0 +1,41 @@
+// What one row of the targets asks for: some symbols, and maybe their place in the word.
+import ./place { Place, is_in_place }
+import ./transcription { Span, Transcription, spells, stands_at }
+
+pub type Pattern {
+  pub readonly symbols: List<Text>,
+  pub readonly typed: List<Text>,
+  pub readonly place: Place?,  // none means anywhere
+} where symbols.size >= 1
+  claim spells(@typed, @symbols)
+
+pub fn Pattern.new(sounds: Transcription, place: Place?) -> Pattern {
+  Pattern { symbols: sounds.symbols, typed: sounds.typed, place }
+}
+
+pub fn Pattern.is_same_as(self, other: Pattern) -> Bool {
+  @symbols == other.symbols and @place == other.place
+}
+
+pub fn Pattern.name(self) -> Text { @typed.join(" ") + @place_note() }
+pub fn Pattern.label(self) -> Text { "[{@typed.join(" ")}]{@place_note()}" }
+
+fn Pattern.place_note(self) -> Text {
+  if @place is some(wanted) { " ({wanted.name})" } else { "" }
+}
+
+// Whether the symbols from `start` up to `end` are just the pattern's, and are in its place.
+pub spec fn is_match(sounds: Transcription, pattern: Pattern, start: Int, end: Int) -> Bool {
+  end == start + pattern.symbols.size
+    and stands_at(sounds.symbols, pattern.symbols, start)
+    and if pattern.place is some(wanted) { is_in_place(sounds, start, end, wanted) }
+}
+
+pub fn Pattern.matches(self, sounds: Transcription, span: Span) -> Bool {
+  require 0 <= span.start < span.end <= sounds.symbols.size
+  claim result == is_match(sounds, self, span.start, span.end)
+
+  if sounds.symbols[span.start..span.end] != @symbols { return false }
+  wanted = @place else return true
+  wanted.fits(sounds, span)
+}
