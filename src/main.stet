@@ -98,7 +98,7 @@ fn read_brief(options: Options) -> Brief {
   }
 
   claim if succeeds {
-    any targets.read(text) returned wanted {
+    any targets.read(text, _) returned wanted {
       wanted == result.targets and any io.read_text(path, _) returned contents {
         path == options.targets.path() and contents == text
       }
@@ -113,7 +113,9 @@ fn read_brief(options: Options) -> Brief {
 
   limits = List.filled_by(count, lesson => Load { ms: times[lesson], effort: efforts[lesson] })
   phrases = read_table(options.role, role.read)
-  Brief(phrases, read_table(options.targets, targets.read), limits, longest_ms)
+  has_word_breaks = phrases.any(phrase => phrase.sounds.has_word_breaks())
+  wanted = read_table(options.targets, text => targets.read(text, has_word_breaks))
+  Brief(phrases, wanted, limits, longest_ms)
 }
 
 fn main() -> u8 {

@@ -240,3 +240,16 @@ test "a single symbol can't be across words" with scenarios {
       == refusal(`targets.csv: row 2: "place" can't be across for a single symbol`)
   })
 }
+
+test "a place is refused unless some phrase has a word break" with scenarios {
+  problem = "a place needs word breaks, but no phrase of the role has / or ‿"
+  phrases = "scene,seconds,effort,sounds\nA,4,1,m ɪ t {each("", "|", "‖", ".")} d iː ɐ\n"
+  wanted = "target,place,lessons\nt,,1\nt,final,1\nd,initial,1\n"
+  with_tool(() => {
+    expect run_on(phrases, wanted) == refusal("targets.csv: row 3: {problem}")
+    expect run_on(phrases, "target,place,lessons\nt,,1\n").exit_code == 0
+    for broken in ["a / b", "a‿b", "/ a", "a‿"] {
+      expect run_on("{phrases}B,1,1,{broken}\n", wanted).exit_code == 0
+    }
+  })
+}

@@ -6,14 +6,16 @@ import ./targets { Target }
 
 pub fn limit(seconds: Amount, effort: Amount) -> Load { Load { ms: seconds * 1000, effort } }
 
-pub fn target_of(sounds: Str) -> Target { targets.read("target,lessons\n\"{sounds}\",1")[0] }
+pub fn targets_of(text: Str) -> List<Target> { targets.read(text, role_has_word_breaks: true) }
+
+pub fn target_of(sounds: Str) -> Target { targets_of("target,lessons\n\"{sounds}\",1")[0] }
 
 // Each phrase is "seconds,effort,sounds", or "" for a break. Each target is "sounds,lessons".
 pub fn brief_of(phrases: [Str], wanted: [Str], limits: [Load], longest_seconds: Int = 30) -> Brief {
   rows = phrases.map(phrase => if phrase.is_empty() { "" } else { "Aria,{phrase}" })
   Brief(
     role.read("scene,seconds,effort,sounds\n" + rows.join("\n")),
-    targets.read("target,lessons\n" + wanted.join("\n")),
+    targets_of("target,lessons\n" + wanted.join("\n")),
     copy limits,
     longest_seconds * 1000,
   )

@@ -48,9 +48,11 @@ pub fn Target.occurrences(self, sounds: Transcription) -> List<Span> {
   spans
 }
 
-pub fn read(text: Str) -> List<Target> {
+// In a role with no word breaks, each phrase would pass for one word, so places are refused.
+pub fn read(text: Str, role_has_word_breaks: Bool) -> List<Target> {
+  rows = spreadsheet.rows(text, ["target", "lessons"], optional: ["place"])
   var targets = List<Target>()
-  for row in spreadsheet.rows(text, ["target", "lessons"], optional: ["place"]) {
+  for row in rows {
     wanted = read_pattern(row)
     lessons = row.number_in("lessons", "a whole number from 1 up", read_lesson_count)
     if targets.any(earlier => earlier.pattern.is_same_as(wanted)) {
@@ -61,6 +63,11 @@ pub fn read(text: Str) -> List<Target> {
   }
 
   if targets.is_empty() { fail Mistake { message: "there are no targets" } }
+  if not role_has_word_breaks
+      and rows.first_where(each => not each.text("place").is_empty()) is some(row) {
+    fail row.mistake("a place needs word breaks, but no phrase of the role has / or ‿")
+  }
+
   targets
 }
 

@@ -1,10 +1,12 @@
+import ./samples { targets_of }
+
 fn mistake_in(rows: Str, headings: Str = "target,lessons") -> Text {
-  _ = read("{headings}\n{rows}") catch mistake { return mistake.message }
+  _ = targets_of("{headings}\n{rows}") catch mistake { return mistake.message }
   "none"
 }
 
 test "reads sounds and sequences" {
-  found = read("target,lessons\nç,4\n ˈʃ  t ,2\n")
+  found = targets_of("target,lessons\nç,4\n ˈʃ  t ,2\n")
   expect found.map(
     each => (each.pattern.symbols, each.pattern.typed, each.pattern.place, each.lessons)
   ) == [(["ç"], ["ç"], none, 4), (["ʃ", "t"], ["ʃ", "t"], none, 2)]
@@ -22,25 +24,25 @@ test "two spellings of a target are one target listed twice" {
 }
 
 test "a target's punctuation and apostrophes are dropped, like its other marks" {
-  expect read("target,lessons\n'g e:!,1")[0].label() == "[g e:]"
+  expect targets_of("target,lessons\n'g e:!,1")[0].label() == "[g e:]"
   expect mistake_in("ç,1\n’ç?,2") == "row 3: the target ç is already listed"
 }
 
 test "ditto marks in the notes don't hide a target" {
   text = "target,lessons,note\nç,5,hard\nx,4,\"\nyː,3,\"\n"
-  expect read(text) fails Mistake {
+  expect targets_of(text) fails Mistake {
     message: "row 3: a quotation mark joins this row to the ones below it",
   }
 }
 
 test "nor does a quotation mark in the heading" {
-  expect read("target,lessons,\"\nç,5,hard\n\",4,\n") fails Mistake { .. }
+  expect targets_of("target,lessons,\"\nç,5,hard\n\",4,\n") fails Mistake { .. }
 }
 
 const with_place = "target,place,lessons"
 
 test "a place may have capitals, and makes a different target of the same symbols" {
-  expect read("{with_place}\nt,Final,1\nt,,1\nt, INITIAL ,1\ns / t,medial,1")
+  expect targets_of("{with_place}\nt,Final,1\nt,,1\nt, INITIAL ,1\ns / t,medial,1")
       .map(each => each.label())
     == ["[t] (final)", "[t]", "[t] (initial)", "[s t] (medial)"]
 }

@@ -110,6 +110,8 @@ pub spec fn word_ends_at(sounds: Transcription, at: Int) -> Bool {
 fn has_word_break(gap: Str) -> Bool { gap.contains("/") or gap.contains("‿") }
 fn is_pause(symbol: Str) -> Bool { symbol == "|" or symbol == "‖" }
 
+pub fn Transcription.has_word_breaks(self) -> Bool { @gaps.any(gap => has_word_break(gap)) }
+
 pub fn Transcription.is_word_edge(self, at: Int) -> Bool {
   require 0 <= at <= @symbols.size
   claim result == word_ends_at(self, at)
