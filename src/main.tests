@@ -253,3 +253,18 @@ test "a place is refused unless some phrase has a word break" with scenarios {
     }
   })
 }
+
+test "the reasons and hints go by a target's place" with scenarios {
+  phrases =
+    "scene,seconds,effort,sounds\nA,4,1,a / ʃtaɪn\nB,4,1,h ɛ r ʃ t / n uː n\nC,4,1,ʃ t / a n\n"
+  wanted = "target,place,lessons\nʃ t,medial,1\nt aɪ,medial,1\nx,final,1\nn,initial,2\n"
+  with_tool(() => {
+    expect run_on(phrases, wanted).stdout.ends_with("""
+      [ʃ t] (medial) is in 0 of 1 lesson. The role never has it. Its symbols are in row 3, but not in that place.
+      [t aɪ] (medial) is in 0 of 1 lesson. The role never has it. Its letters are in row 2, but not as these whole symbols.
+      [x] (final) is in 0 of 1 lesson. The role never has it.
+      [n] (initial) is in 1 of 2 lessons. The role has it in only 1 phrase.
+
+      """)
+  })
+}

@@ -39,3 +39,17 @@ pub fn Pattern.matches(self, sounds: Transcription, span: Span) -> Bool {
   wanted = @place else return true
   wanted.fits(sounds, span)
 }
+
+// Whether the phrase has the whole symbols in a row, in any place.
+pub fn Pattern.has_symbols_in(self, sounds: Transcription) -> Bool {
+  for start in 0..sounds.symbols.size {
+    if sounds.symbols[start..].starts_with(@symbols) { return true }
+  }
+
+  false
+}
+
+// Whether the phrase has the letters, however they're divided into symbols.
+pub fn Pattern.has_letters_in(self, sounds: Transcription) -> Bool {
+  sounds.symbols.join("").contains(@symbols.join(""))
+}

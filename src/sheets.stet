@@ -212,10 +212,14 @@ fn explanation(brief: Brief, short: Shortfall) -> Text {
   }
 }
 
-// Points out a likely slip, such as a transcription with no spaces between its symbols.
+// Points out a likely slip, such as a wrong place, or a transcription with no spaces between its
+// symbols.
 fn near_miss(brief: Brief, target: Size) -> Text {
-  letters = brief.targets[target].pattern.symbols.join("")
-  phrase =
-    brief.phrases.first_where(each => each.sounds.symbols.join("").contains(letters)) else return ""
+  wanted = brief.targets[target].pattern
+  if brief.phrases.first_where(each => wanted.has_symbols_in(each.sounds)) is some(phrase) {
+    return " Its symbols are in row {phrase.row}, but not in that place."
+  }
+
+  phrase = brief.phrases.first_where(each => wanted.has_letters_in(each.sounds)) else return ""
   " Its letters are in row {phrase.row}, but not as these whole symbols."
 }
