@@ -17,7 +17,7 @@ type LessonCount = Int where 1 <= it <= 1000
 data Options {
   // a CSV file with the columns scene, seconds, effort, sounds, and maybe bar and words
   role: cli.File,
-  targets: cli.File,  // a CSV file with the columns target, lessons, and maybe place
+  targets: cli.File,  // a CSV file with the columns target, lessons, and maybe place and group
   minutes: Text,  // the most singing time in a lesson, as 2.5, or for each lesson, as 2,2,3,3,4,4
   effort: Text,  // the most that a lesson's effort ratings may add up to, or a list likewise
   lessons: LessonCount = 6,  // how many lessons there are

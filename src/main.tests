@@ -268,3 +268,23 @@ test "the reasons and hints go by a target's place" with scenarios {
       """)
   })
 }
+
+test "a group whose rows disagree about lessons is refused" with scenarios {
+  problem = `"lessons" has to be empty, or 1 as in the first row of {stops}`
+  with_tool(() => {
+    expect run_on(mit_dir, "group,target,lessons\nstops,t,1\nstops,d,2\n")
+      == refusal("targets.csv: row 3: {problem}")
+  })
+}
+
+test "a group's hint names the first row that fits any member" with scenarios {
+  phrases = "scene,seconds,effort,sounds\nA,4,1,pa / xa\nB,4,1,a t a ka\nC,4,1,a l a\n"
+  wanted = "group,target,place,lessons\nA,p,,1\nA,l,final,\nA,t,final,\nB,k,,1\nB,x,,\n"
+  with_tool(() => {
+    expect run_on(phrases, wanted).stdout.ends_with("""
+      \{A} is in 0 of 1 lesson. The role never has it. Its symbols are in row 3, but not in that place.
+      \{B} is in 0 of 1 lesson. The role never has it. Its letters are in row 2, but not as these whole symbols.
+
+      """)
+  })
+}

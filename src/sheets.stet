@@ -124,7 +124,13 @@ spec fn pattern_label(pattern: Pattern) -> [u8] {
   if pattern.place is some(wanted) { symbols + " (" + wanted.name + ")" } else { symbols }
 }
 
-spec fn label(target: Target) -> [u8] { pattern_label(target.pattern) }
+spec fn label(target: Target) -> [u8] {
+  if target.group is some(name) {
+    "\{".bytes + name + "}"
+  } else {
+    pattern_label(target.members[0])
+  }
+}
 
 fn tally(brief: Brief, excerpts: [Excerpt]) -> Text {
   // It lists each target that's sung, with its true count, and no other.
@@ -215,11 +221,14 @@ fn explanation(brief: Brief, short: Shortfall) -> Text {
 // Points out a likely slip, such as a wrong place, or a transcription with no spaces between its
 // symbols.
 fn near_miss(brief: Brief, target: Size) -> Text {
-  wanted = brief.targets[target].pattern
-  if brief.phrases.first_where(each => wanted.has_symbols_in(each.sounds)) is some(phrase) {
+  members = brief.targets[target].members
+  if brief.phrases.first_where(each => members.any(member => member.has_symbols_in(each.sounds)))
+      is some(phrase) {
     return " Its symbols are in row {phrase.row}, but not in that place."
   }
 
-  phrase = brief.phrases.first_where(each => wanted.has_letters_in(each.sounds)) else return ""
+  phrase = brief.phrases.first_where(
+    each => members.any(member => member.has_letters_in(each.sounds))
+  ) else return ""
   " Its letters are in row {phrase.row}, but not as these whole symbols."
 }

@@ -1,17 +1,24 @@
 // The sounds and sequences that need work: reading them, and finding them in a phrase.
+import unicode
 import ./pattern { Pattern, is_match }
 import ./place { Place }
 import ./spreadsheet { Mistake, Row }
 import ./transcription { Span, Transcription }
 
-// `lessons` is the number of separate lessons that it should appear in.
-pub type Target { pub readonly pattern: Pattern, pub readonly lessons: Int } where lessons >= 1
+// The members of a group, or one pattern by itself.
+pub type Target {
+  pub readonly group: Text?,
+  pub readonly members: List<Pattern>,
+  pub readonly lessons: Int,  // the number of separate lessons that it should appear in
+} where members.size >= 1 and (group is not none or members.size == 1) and lessons >= 1
 
-pub fn Target.label(self) -> Text { @pattern.label() }
+pub fn Target.label(self) -> Text {
+  if @group is some(name) { "\{{name}}" } else { @members[0].label() }
+}
 
 // Whether the symbols from `start` up to `end` are an occurrence of the target.
 pub spec fn occurs_at(sounds: Transcription, target: Target, start: Int, end: Int) -> Bool {
-  is_match(sounds, target.pattern, start, end)
+  any member in target.members { is_match(sounds, member, start, end) }
 }
 
 // Of all the stretches of symbols, how many are occurrences.
@@ -21,7 +28,7 @@ pub spec fn times_in(sounds: Transcription, target: Target) -> Int {
   })
 }
 
-// Occurrences may overlap.
+// Occurrences may overlap, but a stretch that several members match is only one.
 pub fn Target.occurrences(self, sounds: Transcription) -> List<Span> {
   // None is invented, none is missed, and none is counted twice.
   claim every span in result { occurs_at(sounds, self, span.start, span.end) }
@@ -39,10 +46,18 @@ pub fn Target.occurrences(self, sounds: Transcription) -> List<Span> {
 
   claim result.size == times_in(sounds, self)
 
+  var shortest = @members[0].symbols.size, longest = shortest
+  for member in @members {
+    shortest = min(shortest, member.symbols.size)
+    longest = max(longest, member.symbols.size)
+  }
+
   var spans = List<Span>()
   for start in 0..sounds.symbols.size {
-    span = Span { start, end: start + @pattern.symbols.size }
-    if span.end <= sounds.symbols.size and @pattern.matches(sounds, span) { spans.push(span) }
+    for end in start + shortest..min(start + longest, sounds.symbols.size) + 1 {
+      span = Span { start, end }
+      if @members.any(member => member.matches(sounds, span)) { spans.push(span) }
+    }
   }
 
   spans
@@ -50,16 +65,21 @@ pub fn Target.occurrences(self, sounds: Transcription) -> List<Span> {
 
 // In a role with no word breaks, each phrase would pass for one word, so places are refused.
 pub fn read(text: Str, role_has_word_breaks: Bool) -> List<Target> {
-  rows = spreadsheet.rows(text, ["target", "lessons"], optional: ["place"])
+  rows = spreadsheet.rows(text, ["target", "lessons"], optional: ["place", "group"])
   var targets = List<Target>()
   for row in rows {
     wanted = read_pattern(row)
-    lessons = row.number_in("lessons", "a whole number from 1 up", read_lesson_count)
-    if targets.any(earlier => earlier.pattern.is_same_as(wanted)) {
-      fail row.mistake("the target {wanted.name()} is already listed")
+    name = unicode.nfc(row.text("group"))
+    group: Text? = if name.is_empty() { none } else { name }
+    if group is not none and targets.find_where(earlier => earlier.group == group) is some(at) {
+      check_same_lessons(row, targets[at])
+      check_not_listed(row, wanted, group, targets)
+      targets[at].members.push(wanted)
+    } else {
+      lessons = read_lessons(row)
+      check_not_listed(row, wanted, group, targets)
+      targets.push(Target { group, members: [wanted], lessons })
     }
-
-    targets.push(Target { pattern: wanted, lessons })
   }
 
   if targets.is_empty() { fail Mistake { message: "there are no targets" } }
@@ -85,6 +105,27 @@ fn read_pattern(row: Row) -> Pattern {
   }
 
   Pattern(sounds, wanted)
+}
+
+// A pattern may be listed once in each group, and once outside them.
+fn check_not_listed(row: Row, wanted: Pattern, group: Text?, targets: [Target]) {
+  for earlier in targets {
+    if earlier.group == group and earlier.members.any(member => member.is_same_as(wanted)) {
+      fail row.mistake("the target {wanted.name()} is already listed")
+    }
+  }
+}
+
+fn check_same_lessons(row: Row, group: Target) {
+  if not row.text("lessons").is_empty() and read_lessons(row) != group.lessons {
+    fail row.mistake(
+      "\"lessons\" has to be empty, or {group.lessons} as in the first row of {group.label()}"
+    )
+  }
+}
+
+fn read_lessons(row: Row) -> Int {
+  row.number_in("lessons", "a whole number from 1 up", read_lesson_count)
 }
 
 fn read_lesson_count(text: Str) -> Int? {

@@ -7,9 +7,9 @@ fn mistake_in(rows: Str, headings: Str = "target,lessons") -> Text {
 
 test "reads sounds and sequences" {
   found = targets_of("target,lessons\nç,4\n ˈʃ  t ,2\n")
-  expect found.map(
-    each => (each.pattern.symbols, each.pattern.typed, each.pattern.place, each.lessons)
-  ) == [(["ç"], ["ç"], none, 4), (["ʃ", "t"], ["ʃ", "t"], none, 2)]
+  expect found.map(each => (each.group, each.lessons)) == [(none, 4), (none, 2)]
+  expect found.flat_map(each => each.members).map(each => (each.symbols, each.typed, each.place))
+    == [(["ç"], ["ç"], none), (["ʃ", "t"], ["ʃ", "t"], none)]
 }
 
 test "a mistake says where it is" {
@@ -57,4 +57,45 @@ test "a place that can't be met is refused" {
 test "the same symbols and place can't be listed twice" {
   expect mistake_in("ɡ,final,1\nɡ,,1\ng,Final,2", with_place)
     == "row 4: the target g (final) is already listed"
+}
+
+const with_group = "group,target,place,lessons"
+
+fn listing(rows: Str) -> List<Text> {
+  targets_of("{with_group}\n{rows}").map(target => {
+    "{target.label()} {target.lessons}: {target.members.map(member => member.name()).join(", ")}"
+  })
+}
+
+test "a group stands where its first row does, and has that row's lessons" {
+  expect listing("stops,p,final,2\n,r,,3\nstops,t,,\none,t,,1\nstops,k,final,02\n,t,,4")
+    == ["\{stops} 2: p (final), t, k (final)", "[r] 3: r", "\{one} 1: t", "[t] 4: t"]
+}
+
+test "capitals tell groups apart, but spare spaces and how an accent is typed don't" {
+  expect listing("ç x,a,,1\nÇ x,b,,2\n c\u{327}  x ,c,,") == ["\{ç x} 1: a, c", "\{Ç x} 2: b"]
+}
+
+test "a group's rows have to agree on its lessons" {
+  expect mistake_in("stops,p,,\nstops,t,,2", with_group)
+    == `row 2: "lessons" has to be a whole number from 1 up, and not ""`
+  expect mistake_in("stops,p,,2\nstops,t,,\n,a,,3\nstops,k,,3", with_group)
+    == `row 5: "lessons" has to be empty, or 2 as in the first row of {stops}`
+  expect mistake_in("stops,p,,2\nstops,t,,0", with_group)
+    == `row 3: "lessons" has to be a whole number from 1 up, and not "0"`
+  expect mistake_in(",p,,2\n,t,,", with_group)
+    == `row 3: "lessons" has to be a whole number from 1 up, and not ""`
+}
+
+test "a member can't be listed twice in its group, nor a target twice beside it" {
+  expect mistake_in("stops,p,,1\nstops,ɡ,final,\n,ɡ,final,1\nstops,g,Final,", with_group)
+    == "row 5: the target g (final) is already listed"
+  expect mistake_in(",p,,1\nstops,p,,1\n,p,,1", with_group)
+    == "row 4: the target p is already listed"
+}
+
+test "a group counts a stretch once, and stretches that only overlap separately" {
+  rows = "g,a b c,,1\ng,a,initial,\ng,a,,\ng,a,final,\ng,b c,final,"
+  found = targets_of("{with_group}\n{rows}")[0].occurrences(Transcription.read("a / a b c / b c d"))
+  expect found.map(span => (span.start, span.end)) == [(0, 1), (1, 2), (1, 4), (2, 4)]
 }
