@@ -288,3 +288,170 @@ test "a group's hint names the first row that fits any member" with scenarios {
       """)
   })
 }
+
+test "a group is one target, and the summary has a row for each member" with scenarios {
+  phrases = """
+    scene,seconds,effort,sounds
+    A,4,5,ˈv a r t ə n / z iː
+    B,4,5,r aʊ p / ʊ n t / t oː t
+    C,4,5,m ɪ t / ˈiː r ə m
+    """
+
+  wanted = """
+    group,target,place,lessons
+    final stops,p,final,2
+    ,r,initial,2
+    final stops,t,final,
+    final stops,k,final,2
+    """
+
+  expected = """
+    Lesson 1 of 2
+    =============
+    Singing time 0:04 of 1:00, effort 5 of 9
+    Targets: \{final stops} ×1
+    Different targets per excerpt: 1.0
+
+    1. C (row 4)
+       0:04, effort 5. Targets: \{final stops} ×1
+           m ɪ [t] / ˈiː r ə m
+
+
+    Lesson 2 of 2
+    =============
+    Singing time 0:04 of 1:00, effort 5 of 9
+    Targets: \{final stops} ×3, [r] (initial) ×1
+    Different targets per excerpt: 2.0
+
+    1. B (row 3)
+       0:04, effort 5. Targets: \{final stops} ×3, [r] (initial) ×1
+           [r] aʊ [p] / ʊ n [t] / t oː [t]
+
+
+    Summary
+    =======
+    Target         Asked  Given  Times sung  In lessons
+    \{final stops}      2      2           4  1 2
+      [p] (final)      -      1           1  2
+      [t] (final)      -      2           3  1 2
+      [k] (final)      -      0           0  none
+    [r] (initial)      2      1           1  2
+
+
+    Short
+    =====
+    [r] (initial) is in 1 of 2 lessons. The role has it in only 1 phrase.
+
+    """
+
+  with_tool(() => {
+    expect run_on(phrases, wanted, lessons: 2) == CommandResult { stdout: expected }
+  })
+}
+
+test "a member counts for each group that it's in, and by itself" with scenarios {
+  phrases = """
+    scene,seconds,effort,sounds
+    A,4,1,ɪ ç / n ɪ ç t / oː
+    """
+
+  wanted = """
+    group,target,place,lessons
+    ich,ç,,1
+    ich,ç,final,
+    ich,ç t,,
+    edges,oː,initial,1
+    edges,o:,final,
+    edges,ç,final,
+    ,ç,,1
+    """
+
+  expected = """
+    Lesson 1 of 1
+    =============
+    Singing time 0:04 of 1:00, effort 1 of 9
+    Targets: \{ich} ×3, \{edges} ×2, [ç] ×2
+    Different targets per excerpt: 3.0
+
+    1. A (row 2)
+       0:04, effort 1. Targets: \{ich} ×3, \{edges} ×2, [ç] ×2
+           ɪ [ç] / n ɪ [ç t] / [oː]
+
+
+    Summary
+    =======
+    Target            Asked  Given  Times sung  In lessons
+    \{ich}                 1      1           3  1
+      [ç]                 -      1           2  1
+      [ç] (final)         -      1           1  1
+      [ç t]               -      1           1  1
+    \{edges}               1      1           2  1
+      [oː] (initial)      -      1           1  1
+      [o:] (final)        -      1           1  1
+      [ç] (final)         -      1           1  1
+    [ç]                   1      1           2  1
+
+
+    Every target is in as many lessons as requested.
+
+    """
+
+  with_tool(() => {
+    expect run_on(phrases, wanted) == CommandResult { stdout: expected }
+  })
+}
+
+test "a group that the role never has is short, and so are targets out of place" with scenarios {
+  phrases = """
+    scene,seconds,effort,sounds
+    A,4,1,a / ʃtaɪn
+    B,4,1,h ɛ r ʃ t / n uː n
+    """
+
+  wanted = """
+    group,target,place,lessons
+    ,a,,1
+    ,ʃ t,initial,1
+    ,t aɪ,medial,1
+    liquids,l,,1
+    liquids,r,final,
+    ,x,final,1
+    """
+
+  expected = """
+    Lesson 1 of 1
+    =============
+    Singing time 0:04 of 1:00, effort 1 of 9
+    Targets: [a] ×1
+    Different targets per excerpt: 1.0
+
+    1. A (row 2)
+       0:04, effort 1. Targets: [a] ×1
+           [a] / ʃtaɪn
+
+
+    Summary
+    =======
+    Target           Asked  Given  Times sung  In lessons
+    [a]                  1      1           1  1
+    [ʃ t] (initial)      1      0           0  none
+    [t aɪ] (medial)      1      0           0  none
+    \{liquids}            1      0           0  none
+      [l]                -      0           0  none
+      [r] (final)        -      0           0  none
+    [x] (final)          1      0           0  none
+
+
+    Short
+    =====
+    [ʃ t] (initial) is in 0 of 1 lesson. The role never has it. Its symbols are in row 3, but not in that place.
+    [t aɪ] (medial) is in 0 of 1 lesson. The role never has it. Its letters are in row 2, but not as these whole symbols.
+    \{liquids} is in 0 of 1 lesson. The role never has it. Its symbols are in row 3, but not in that place.
+    [x] (final) is in 0 of 1 lesson. The role never has it.
+
+    """
+
+  with_tool(() => {
+    expect run_on(phrases, wanted) == CommandResult { stdout: expected }
+  })
+}

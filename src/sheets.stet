@@ -153,7 +153,12 @@ fn tally(brief: Brief, excerpts: [Excerpt]) -> Text {
 
 fn summary(course: Course) -> Text {
   var rows: List<List<Text>> = [["Target", "Asked", "Given", "Times sung", "In lessons"]]
-  for target in course.brief.targets { rows.push(summary_row(course, target)) }
+  for target in course.brief.targets {
+    rows.push(summary_row(course, target))
+    if target.group is none { continue }
+    for member in target.members { rows.push(member_row(course, member)) }
+  }
+
   heading("Summary") + unicode.format_table(rows, [:left, :right, :right, :right])
 }
 
@@ -170,6 +175,19 @@ fn summary_row(course: Course, target: Target) -> List<Text> {
   for excerpts in course.lessons { times += times_sung(course.brief, excerpts, target) }
   numbers = if lessons.is_empty() { "none" } else { lessons.map(at => "{at + 1}").join(" ") }
   [target.label(), "{target.lessons}", "{lessons.size}", "{times}", numbers]
+}
+
+fn member_row(course: Course, member: Pattern) -> List<Text> {
+  claim result.size == 5 and result[0] == "  ".bytes + pattern_label(member) and result[1] == "-"
+  claim result[2] == signed_decimal(shortfalls.lessons_teaching(course, Target.of_member(member)))
+  claim result[3] == signed_decimal(
+    course.lessons.sum(lesson => true_count(course.brief.phrases, lesson, Target.of_member(member)))
+  )
+
+  var row = summary_row(course, Target.of_member(member))
+  row[0] = "  {row[0]}"
+  row[1] = "-"
+  row
 }
 
 fn short_list(course: Course, is_best: Bool) -> Text {

@@ -12,6 +12,13 @@ pub type Target {
   pub readonly lessons: Int,  // the number of separate lessons that it should appear in
 } where members.size >= 1 and (group is not none or members.size == 1) and lessons >= 1
 
+// What a member would be if it were listed by itself.
+pub fn Target.of_member(member: Pattern) -> Target {
+  claim result.group is none and result.members == [member]
+
+  Target { group: none, members: [member], lessons: 1 }
+}
+
 pub fn Target.label(self) -> Text {
   if @group is some(name) { "\{{name}}" } else { @members[0].label() }
 }
