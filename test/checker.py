@@ -23,6 +23,28 @@ class Phrase:
     words: str = ""
 
 
+@dataclass(frozen=True)
+class Member:
+    symbols: str  # as they're typed, with spaces between them
+    place: str = ""
+
+    def __str__(self):
+        return f"[{self.symbols}] ({self.place})" if self.place else f"[{self.symbols}]"
+
+
+@dataclass(frozen=True)
+class Target:
+    members: tuple
+    group: str = ""
+
+    def __str__(self):
+        return f"{{{self.group}}}" if self.group else str(self.members[0])
+
+
+def alone(symbols, place=""):
+    return Target((Member(symbols, place),))
+
+
 @dataclass
 class Lesson:
     phrases: list
@@ -57,24 +79,46 @@ def in_ipa(*symbols):
     return [unicodedata.normalize("NFC", symbol.translate(same)) for symbol in apart]
 
 
-def spans(phrase, name):
-    sounds, symbols = in_ipa(*phrase.sounds), in_ipa(*name.split())
-    places = [(at, at + len(symbols)) for at in range(len(sounds))]
-    return [(start, end) for start, end in places if sounds[start:end] == symbols]
+def words(phrase):
+    """The start and end of each word. A pause is a word by itself."""
+    found = []
+    for at, (gap, symbol) in enumerate(zip(phrase.gaps, phrase.sounds)):
+        if at == 0 or set(gap) & set("/‿") or {symbol, phrase.sounds[at - 1]} & set("|‖"):
+            found.append([at, at])
+        found[-1][1] += 1
+    return found
 
 
-def times_sung(phrases, name):
-    return sum(len(spans(p, name)) for p in phrases)
+def places(phrase, start, end):
+    for first, last in words(phrase):
+        if first <= start and end <= last:
+            return ["initial"] * (start == first) + ["final"] * (end == last) or ["medial"]
+    return ["across"]
+
+
+def member_spans(phrase, member):
+    sounds, symbols = in_ipa(*phrase.sounds), in_ipa(*member.symbols.split())
+    stretches = [(at, at + len(symbols)) for at, sound in enumerate(sounds) if sound == symbols[0]]
+    found = [(start, end) for start, end in stretches if sounds[start:end] == symbols]
+    return [span for span in found if not member.place or member.place in places(phrase, *span)]
+
+
+def spans(phrase, target):
+    return {span for member in target.members for span in member_spans(phrase, member)}
+
+
+def times_sung(phrases, target):
+    return sum(len(spans(p, target)) for p in phrases)
 
 
 def tally(phrases, targets):
-    counts = {name: times_sung(phrases, name) for name in targets}
-    return ", ".join(f"[{name}] ×{n}" for name, n in counts.items() if n)
+    counts = {target: times_sung(phrases, target) for target in targets}
+    return ", ".join(f"{target} ×{n}" for target, n in counts.items() if n)
 
 
 def written(phrase, targets=()):
     merged = []
-    for start, end in sorted(span for name in targets for span in spans(phrase, name)):
+    for start, end in sorted(span for target in targets for span in spans(phrase, target)):
         if merged and start < merged[-1][1]:
             merged[-1][1] = max(merged[-1][1], end)
         else:
@@ -93,7 +137,21 @@ def write_files(role, targets):
         for row in range(2, role[-1].row + 1):
             file.write(rows.get(row, ",,,," if row % 2 else "") + "\n")
     with open("targets.csv", "w", encoding="utf-8") as file:
-        file.write("target,lessons\n" + "".join(f"{name},{n}\n" for name, n in targets.items()))
+        file.write("".join(",".join(map(str, row)) + "\n" for row in target_rows(targets)))
+
+
+def target_rows(targets):
+    """A group's later rows go last, and every other one repeats its lessons."""
+    if not any(target.group or target.members[0].place for target in targets):
+        return [("target", "lessons"), *((t.members[0].symbols, n) for t, n in targets.items())]
+
+    first = [(t.group, t.members[0].symbols, t.members[0].place, n) for t, n in targets.items()]
+    later = [
+        (target.group, member.symbols, member.place.title(), n if at % 2 else "")
+        for target, n in targets.items()
+        for at, member in enumerate(target.members[1:])
+    ]
+    return [("group", "target", "place", "lessons"), *first, *later]
 
 
 def check_excerpt(text, number, unused, targets, longest_ms):
@@ -127,8 +185,8 @@ def check_lesson(sheet, title, limit, unused, targets, longest_ms):
     excerpts = [
         check_excerpt(text, at + 1, unused, targets, longest_ms) for at, text in enumerate(texts)
     ]
-    different = [sum(times_sung(each, name) > 0 for name in targets) for each in excerpts]
-    occurrences = [sum(times_sung(each, name) for name in targets) for each in excerpts]
+    different = [sum(times_sung(each, target) > 0 for target in targets) for each in excerpts]
+    occurrences = [sum(times_sung(each, target) for target in targets) for each in excerpts]
     ranks = [(d, Fraction(n, total_ms(e))) for d, n, e in zip(different, occurrences, excerpts)]
     assert ranks == sorted(ranks), sheet
 
@@ -182,18 +240,21 @@ def supply(phrases, limits):
     return sum(place(lesson, set()) for lesson in range(len(limits)))
 
 
-def hint(name, role):
-    letters = "".join(in_ipa(*name.split()))
-    rows = [p.row for p in role if letters in "".join(in_ipa(*p.sounds))]
+def hint(target, role):
+    rows = [p.row for p in role if any(spans(p, alone(m.symbols)) for m in target.members)]
+    if rows:
+        return f" Its symbols are in row {rows[0]}, but not in that place."
+    letters = ["".join(in_ipa(*member.symbols.split())) for member in target.members]
+    rows = [p.row for p in role if any(each in "".join(in_ipa(*p.sounds)) for each in letters)]
     return f" Its letters are in row {rows[0]}, but not as these whole symbols." if rows else ""
 
 
-def reason(name, asked, given, role, limits):
-    having = [p for p in role if spans(p, name)]
+def reason(target, asked, given, role, limits):
+    having = [p for p in role if spans(p, target)]
     phrases = counted(len(having), "phrase")
     alone = min(supply(having, limits), asked)
     if not having:
-        return "The role never has it." + hint(name, role)
+        return "The role never has it." + hint(target, role)
     if given == len(having):
         return f"The role has it in only {phrases}."
     if given == len(limits):
@@ -203,26 +264,35 @@ def reason(name, asked, given, role, limits):
     return f"On its own it could be in {alone}, but it competes with the other targets."
 
 
+def teaching(lessons, target):
+    """The summary's last three columns."""
+    times = [times_sung(lesson.phrases, target) for lesson in lessons]
+    numbers = [str(at + 1) for at, n in enumerate(times) if n]
+    return len(numbers), str(sum(times)), " ".join(numbers) or "none"
+
+
 def check_report(summary, short_list, lessons, role, targets, limits):
     """Returns the short targets, with the lessons that each was given."""
     rows, short = [], {}
-    for name, asked in targets.items():
-        times = [times_sung(lesson.phrases, name) for lesson in lessons]
-        numbers = [str(at + 1) for at, n in enumerate(times) if n]
-        listed = " ".join(numbers) or "none"
-        rows.append([f"[{name}]", str(asked), str(len(numbers)), str(sum(times)), listed])
-        if len(numbers) < asked:
-            short[name] = len(numbers)
-    assert [re.split("  +", line) for line in summary.split("\n")[3:]] == rows, summary
+    for target, asked in targets.items():
+        given, *cells = teaching(lessons, target)
+        rows.append([str(target), str(asked), str(given), *cells])
+        if given < asked:
+            short[target] = given
+        for member in target.members if target.group else ():
+            own = teaching(lessons, Target((member,)))
+            rows.append([f"  {member}", "-", *map(str, own)])
+    printed = [re.split(r"(?<=\S)  +", line) for line in summary.split("\n")[3:]]
+    assert printed == rows, summary
 
     if not short:
         assert short_list == "Every target is in as many lessons as requested.\n", short_list
         return short
 
     lines = [
-        f"[{name}] is in {given} of {counted(targets[name], 'lesson')}. "
-        + reason(name, targets[name], given, role, limits)
-        for name, given in short.items()
+        f"{target} is in {given} of {counted(targets[target], 'lesson')}. "
+        + reason(target, targets[target], given, role, limits)
+        for target, given in short.items()
     ]
     listing, _, verdict = short_list.rstrip("\n").partition("\n\n")
     assert listing.split("\n") == ["Short", "=====", *lines], (short_list, lines)

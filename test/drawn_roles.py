@@ -1,14 +1,15 @@
 #!/usr/bin/env python3
 """Checks the sheets for many short roles, with all that a coach may write in one: fractions of
 seconds, marks, blank rows, scenes that come back, overlapping sequences and unequal limits. Each is
-then typed another way, which has to give the same course."""
+then typed another way, which has to give the same course. Half of them have places and groups."""
 import random
 from dataclasses import replace
 
-from checker import Phrase, check_course
+from checker import Member, Phrase, Target, alone, check_course
 
 SYMBOLS = ["a", "aː", "t", "t͡s", "ç", "ɡ", "t'", "?"]
-PAUSE = "|"
+PAUSES = "|‖"
+PLACES = ["", "initial", "medial", "final", "across"]
 GAPS = [" ", " ", " ", " / ", " ˈ", " / ˌ", ".", ", ", "‿"]
 KEYS = {"ɡ": "ɡg", "ː": "ː:"}
 
@@ -19,12 +20,35 @@ def draw_role(rng, symbols):
         row += rng.choice([1, 1, 1, 1, 1, 1, 2, 3])
         if rng.random() < 0.15:
             scene = rng.choice(["Aria", "Duet"])
-        sounds = rng.choices([*symbols, PAUSE], k=rng.randint(1, 6))
+        sounds = rng.choices([*symbols, rng.choice(PAUSES)], k=rng.randint(1, 6))
         gaps = [rng.choice(["", "ˈ"]), *rng.choices(GAPS, k=len(sounds) - 1), rng.choice(["", ","])]
         ms = rng.choice([1500, 3000, 4500, rng.randint(1, 9000)])
         words = rng.choice(["", f"Words {at}"])
         role.append(Phrase(row, scene, ms, rng.randint(0, 4), sounds, gaps, words))
     return role
+
+
+def draw_sequence(rng, symbols):
+    return " ".join(rng.choices(symbols, k=rng.choice([1, 1, 2, 2, 3])))
+
+
+def draw_member(rng, sequences):
+    sequence = rng.choice(sequences)
+    return Member(sequence, rng.choice(PLACES if " " in sequence else PLACES[:-1]))
+
+
+def draw_places_and_groups(rng, role, sequences):
+    """With only a few sequences, members often match the same stretch, or are in two targets."""
+    if not any(set(gap) & set("/‿") for phrase in role for gap in phrase.gaps):
+        role[-1].gaps[-1] = " /"
+    sung = rng.choice(role).sounds
+    sequences = [*sequences[:3], " ".join(sung[rng.randrange(len(sung)) :][:3])]
+    targets = []
+    for at in range(6):
+        drawn = [draw_member(rng, sequences) for _ in range(rng.randint(1, 4))]
+        members = tuple(dict.fromkeys(drawn))
+        targets.append(rng.choice([Target(members, f"group {at}"), Target(members[:1])]))
+    return targets
 
 
 def draw_limit(rng):
@@ -44,24 +68,30 @@ def retype_phrase(rng, phrase):
     return replace(phrase, sounds=[retype(rng, symbol) for symbol in phrase.sounds], gaps=gaps)
 
 
+def retype_target(rng, target):
+    members = [replace(member, symbols=retype(rng, member.symbols)) for member in target.members]
+    return replace(target, members=tuple(members))
+
+
 def outcome(role, targets, limits, longest_ms):
     """The rows of each lesson, and the lessons that each short target was given."""
     short, lessons = check_course(role, targets, limits, longest_ms)
     rows = [[p.row for p in lesson.phrases] for lesson in lessons]
-    return rows, [short.get(name) for name in targets]
+    return rows, [short.get(target) for target in targets]
 
 
-for seed in range(1500):
+for seed in range(3000):
     rng = random.Random(seed)
     symbols = rng.sample(SYMBOLS, 5)  # With only a few, the targets are often in the role.
     role = draw_role(rng, symbols)
-    names = [" ".join(rng.choices(symbols, k=rng.choice([1, 1, 2, 2, 3]))) for _ in range(6)]
-    targets = {name: rng.randint(1, 5) for name in names}
+    sequences = [draw_sequence(rng, symbols) for _ in range(6)]
+    listed = draw_places_and_groups(rng, role, sequences) if seed % 2 else map(alone, sequences)
+    targets = {target: rng.randint(1, 5) for target in listed}
     usual = draw_limit(rng)
     limits = [rng.choice([usual, draw_limit(rng)]) for _ in range(rng.randint(1, 6))]
     longest_ms = rng.choice([None, 1, 4500, 7500, 9001])
     typed_role = [retype_phrase(rng, phrase) for phrase in role]
-    typed_targets = {retype(rng, name): lessons for name, lessons in targets.items()}
+    typed_targets = {retype_target(rng, target): lessons for target, lessons in targets.items()}
     try:
         expected = outcome(role, targets, limits, longest_ms)
         assert outcome(typed_role, typed_targets, limits, longest_ms) == expected

@@ -4,7 +4,7 @@ import os
 import random
 import subprocess
 
-from checker import Phrase, check_course, spans
+from checker import Member, Phrase, Target, alone, check_course, spans
 
 SYMBOLS = "a aː e eː ɛ i iː ɪ o ɔ u ʊ y ʏ ø ə ç x ʃ t t͡ʃ t͡s s n m l r k p p͡f b d v f".split()
 FIRST_ROW = 2
@@ -19,7 +19,7 @@ for at in range(3000):
     gaps = [""] + [" "] * (len(sounds) - 1) + [""]
     role.append(Phrase(FIRST_ROW + at, f"Scene {at // 40}", ms, effort, sounds, gaps))
 names = SYMBOLS[14:] + [f"{a} {b}" for a, b in zip(SYMBOLS[10:], SYMBOLS[14:])] + ["ɔ ɔ", "ʒ"]
-targets = {name: rng.randint(2, 6) for name in names}
+targets = {alone(name): rng.randint(2, 6) for name in names}
 
 
 def check_equal_limits(ms, effort):
@@ -30,8 +30,8 @@ def check_equal_limits(ms, effort):
 
 # With room to spare, only what the role lacks is short, and the course climbs a long way.
 short, crowding = check_equal_limits(10 * MINUTE, effort=300)
-supply = {name: sum(bool(spans(p, name)) for p in role) for name in targets}
-assert short == {name: n for name, n in supply.items() if n < targets[name]}, short
+supply = {target: sum(bool(spans(p, target)) for p in role) for target in targets}
+assert short == {target: n for target, n in supply.items() if n < targets[target]}, short
 assert crowding[0] < 2 and crowding[-1] > 6, crowding
 
 # With too little room, the search runs to its bound. With no real limit, the role runs out.
@@ -47,6 +47,13 @@ for phrase in role:
     phrase.gaps[1:-1] = rng.choices([" ", " ", " / ", " ˈ", ".", "‿"], k=len(phrase.sounds) - 1)
 limits = [(90_000, 60), (45_000, 80), (150_000, 40), (90_000, 60), (300_000, 200), (61_500, 35)]
 check_course(role, targets, limits, longest_ms=12_500)
+
+# The same again, with every sound in a place, and with groups whose members share stretches.
+members = [Member(name, place) for name in names for place in ("initial", "medial", "final")]
+members += [Member(name, "across") for name in names if " " in name]
+placed = {Target((member,)): 3 for member in members[::5]}
+groups = {Target(tuple(members[at : at + 12]), f"group {at}"): 6 for at in range(0, 144, 12)}
+check_course(role, placed | groups, limits, longest_ms=12_500)
 
 # Sheets that can't be written are reported. Here standard output is only open for reading.
 with open("role.csv") as unwritable:
