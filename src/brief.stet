@@ -6,9 +6,15 @@ import ./targets { Target, occurs_at, times_in }
 // A phrase has this target `count` times.
 pub data Hit { target: Size, count: Int }
 
-pub spec fn times_sung_in(phrase: Phrase, target: Target) -> Int { times_in(phrase.sounds, target) }
+pub spec fn times_sung_in(phrase: Phrase, target: Target) -> Int {
+  claim result >= 0 and (result > 0) == is_sung_in(phrase, target)
+
+  times_in(phrase.sounds, target)
+}
 
 pub spec fn is_sung_in(phrase: Phrase, target: Target) -> Bool {
+  opaque
+
   any start in 0..phrase.sounds.symbols.size {
     any end in 0..phrase.sounds.symbols.size + 1 { occurs_at(phrase.sounds, target, start, end) }
   }
@@ -77,11 +83,16 @@ pub fn Brief.new(
   for at, phrase in phrases {
     invariant every done in 0..at { are_hits_of(hits[done], phrases[done], targets) }
     invariant every later in at..phrases.size { hits[later].is_empty() }
+    invariant every i, each in targets { are_sources_of(sources[i], each, phrases[..at]) }
 
     for target, wanted in targets {
       invariant are_hits_of(hits[at], phrase, targets[..target])
+      invariant every i, each in targets {
+        are_sources_of(sources[i], each, phrases[..if i < target { at + 1 } else { at }])
+      }
 
       count = wanted.occurrences(phrase.sounds).size
+      prove (count > 0) == is_sung_in(phrase, wanted)
       if count == 0 { continue }
       hits[at].push(Hit { target, count })
       sources[target].push(at)

@@ -14,6 +14,16 @@ pub spec fn is_in_place(sounds: Transcription, start: Int, end: Int, place: Plac
   }
 }
 
+// No occurrence is lost between the places, and only initial and final can go together.
+pub proof fn places_cover_every_stretch(sounds: Transcription, start: Int, end: Int) {
+  spec is_at_edge =
+    is_in_place(sounds, start, end, :initial) or is_in_place(sounds, start, end, :final)
+  claim Int(is_at_edge)
+      + Int(is_in_place(sounds, start, end, :medial))
+      + Int(is_in_place(sounds, start, end, :across))
+    == 1
+}
+
 pub fn Place.fits(self, sounds: Transcription, span: Span) -> Bool {
   require 0 <= span.start < span.end <= sounds.symbols.size
   claim result == is_in_place(sounds, span.start, span.end, self)

@@ -28,11 +28,75 @@ pub spec fn occurs_at(sounds: Transcription, target: Target, start: Int, end: In
   any member in target.members { is_match(sounds, member, start, end) }
 }
 
+// How many of the stretches that begin at `start` and end before `limit` are occurrences.
+spec fn times_from(sounds: Transcription, target: Target, start: Int, limit: Int) -> Int {
+  range_list(0, limit).count(end => occurs_at(sounds, target, start, end))
+}
+
 // Of all the stretches of symbols, how many are occurrences.
 pub spec fn times_in(sounds: Transcription, target: Target) -> Int {
-  range_list(0, sounds.symbols.size).sum(start => {
-    range_list(0, sounds.symbols.size + 1).count(end => occurs_at(sounds, target, start, end))
+  opaque
+
+  claim result >= 0
+
+  size = sounds.symbols.size
+  range_list(0, size).sum(start => times_from(sounds, target, start, size + 1))
+}
+
+// The sizes of the shortest member and the longest.
+fn Target.size_range(self) -> (Size, Size) {
+  claim 1 <= result.0 <= result.1
+  claim every member in @members { result.0 <= member.symbols.size <= result.1 }
+
+  var shortest = @members[0].symbols.size, longest = shortest
+  for member in @members {
+    shortest = min(shortest, member.symbols.size)
+    longest = max(longest, member.symbols.size)
+  }
+
+  (shortest, longest)
+}
+
+fn Target.matches(self, sounds: Transcription, span: Span) -> Bool {
+  require 0 <= span.start < span.end <= sounds.symbols.size
+  claim result == occurs_at(sounds, self, span.start, span.end)
+
+  @members.any(member => member.matches(sounds, span))
+}
+
+spec fn comes_before(span: Span, start: Int, end: Int) -> Bool {
+  span.start < start or (span.start == start and span.end < end)
+}
+
+// The spans are the occurrences that come before a stretch, in order.
+spec fn are_found_before(
+  spans: [Span],
+  sounds: Transcription,
+  target: Target,
+  start: Int,
+  end: Int,
+) -> Bool {
+  (every span in spans {
+    occurs_at(sounds, target, span.start, span.end) and comes_before(span, start, end)
   })
+    and (every i, span in spans {
+      every earlier in 0..i { spans[earlier] != span }
+    })
+    and every from: Int {
+      every to: Int {
+        if occurs_at(sounds, target, from, to) and (from < start or (from == start and to < end)) {
+          any span in spans { span.start == from and span.end == to }
+        }
+      }
+    }
+}
+
+proof fn none_between(sounds: Transcription, target: Target, start: Int, low: Int, high: Int) {
+  require 0 <= low <= high, every end in low..high { not occurs_at(sounds, target, start, end) }
+  claim times_from(sounds, target, start, high) == times_from(sounds, target, start, low)
+  decreases high - low
+
+  if low < high { none_between(sounds, target, start, low, high - 1) }
 }
 
 // Occurrences may overlap, but a stretch that several members match is only one.
@@ -53,21 +117,56 @@ pub fn Target.occurrences(self, sounds: Transcription) -> List<Span> {
 
   claim result.size == times_in(sounds, self)
 
-  var shortest = @members[0].symbols.size, longest = shortest
-  for member in @members {
-    shortest = min(shortest, member.symbols.size)
-    longest = max(longest, member.symbols.size)
-  }
-
-  var spans = List<Span>()
-  for start in 0..sounds.symbols.size {
-    for end in start + shortest..min(start + longest, sounds.symbols.size) + 1 {
-      span = Span { start, end }
-      if @members.any(member => member.matches(sounds, span)) { spans.push(span) }
+  size = sounds.symbols.size
+  (shortest, longest) = @size_range()
+  prove every from: Int {
+    every to: Int {
+      if occurs_at(sounds, self, from, to) {
+        0 <= from and shortest <= to - from <= longest and to <= size
+      }
     }
   }
 
+  var spans = List<Span>()
+  for start in 0..size {
+    invariant are_found_before(spans, sounds, self, start, 0)
+    invariant spans.size
+      == range_list(0, start).sum(done => times_from(sounds, self, done, size + 1))
+
+    spec before = spans.size
+    limit = min(start + longest, size) + 1
+    first = min(start + shortest, limit)
+    proof none_between(sounds, self, start, 0, first)
+    for end in first..limit {
+      invariant are_found_before(spans, sounds, self, start, end)
+      invariant spans.size == before + times_from(sounds, self, start, end)
+
+      span = Span { start, end }
+      if @matches(sounds, span) { spans.push(span) }
+    }
+
+    proof none_between(sounds, self, start, limit, size + 1)
+  }
+
   spans
+}
+
+// If a group has some symbols anywhere, adding them in a place never changes its count.
+pub proof fn no_member_counts_again(
+  sounds: Transcription,
+  before: Target,
+  after: Target,
+  added: Pattern,
+) {
+  require after.members == before.members + [added]
+  require any member in before.members { member.symbols == added.symbols and member.place is none }
+  claim times_in(sounds, after) == times_in(sounds, before)
+
+  prove every start: Int {
+    every end: Int {
+      occurs_at(sounds, after, start, end) == occurs_at(sounds, before, start, end)
+    }
+  }
 }
 
 // In a role with no word breaks, each phrase would pass for one word, so places are refused.
