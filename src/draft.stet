@@ -200,6 +200,11 @@ pub fn Draft.excerpts(self, lesson: Size) -> List<Excerpt> {
   for at, slot in @slots {
     invariant excerpts.sum(excerpt => excerpt.load.ms) == ms_in(@slots[..at], lesson)
     invariant excerpts.sum(excerpt => excerpt.load.effort) == effort_in(@slots[..at], lesson)
+    invariant every excerpt in excerpts { excerpt.first < excerpt.end <= at }
+    invariant every phrase in 0..@slots.size {
+      times_set(excerpts, phrase)
+        == if phrase < at and @slots[phrase].lesson == lesson { 1 } else { 0 }
+    }
 
     if slot.lesson != lesson { continue }
 
