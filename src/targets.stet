@@ -1,4 +1,6 @@
 // The sounds and sequences that need work: reading them, and finding them in a phrase.
+part proofs/targets
+
 import unicode
 import ./pattern { Pattern, is_match }
 import ./place { Place }
@@ -64,41 +66,6 @@ fn Target.matches(self, sounds: Transcription, span: Span) -> Bool {
   @members.any(member => member.matches(sounds, span))
 }
 
-spec fn comes_before(span: Span, start: Int, end: Int) -> Bool {
-  span.start < start or (span.start == start and span.end < end)
-}
-
-// The spans are the occurrences that come before a stretch, in order.
-spec fn are_found_before(
-  spans: [Span],
-  sounds: Transcription,
-  target: Target,
-  start: Int,
-  end: Int,
-) -> Bool {
-  (every span in spans {
-    occurs_at(sounds, target, span.start, span.end) and comes_before(span, start, end)
-  })
-    and (every i, span in spans {
-      every earlier in 0..i { spans[earlier] != span }
-    })
-    and every from: Int {
-      every to: Int {
-        if occurs_at(sounds, target, from, to) and (from < start or (from == start and to < end)) {
-          any span in spans { span.start == from and span.end == to }
-        }
-      }
-    }
-}
-
-proof fn none_between(sounds: Transcription, target: Target, start: Int, low: Int, high: Int) {
-  require 0 <= low <= high, every end in low..high { not occurs_at(sounds, target, start, end) }
-  claim times_from(sounds, target, start, high) == times_from(sounds, target, start, low)
-  decreases high - low
-
-  if low < high { none_between(sounds, target, start, low, high - 1) }
-}
-
 // Occurrences may overlap, but a stretch that several members match is only one.
 pub fn Target.occurrences(self, sounds: Transcription) -> List<Span> {
   // None is invented, none is missed, and none is counted twice.
@@ -117,26 +84,14 @@ pub fn Target.occurrences(self, sounds: Transcription) -> List<Span> {
 
   claim result.size == times_in(sounds, self)
 
+  // Each stretch that's of a size to match is tried once, against all the members together.
   size = sounds.symbols.size
   (shortest, longest) = @size_range()
-  prove every from: Int {
-    every to: Int {
-      if occurs_at(sounds, self, from, to) {
-        0 <= from and shortest <= to - from <= longest and to <= size
-      }
-    }
-  }
-
   var spans = List<Span>()
   for start in 0..size {
-    invariant are_found_before(spans, sounds, self, start, 0)
-    invariant spans.size
-      == range_list(0, start).sum(done => times_from(sounds, self, done, size + 1))
-
     spec before = spans.size
     limit = min(start + longest, size) + 1
     first = min(start + shortest, limit)
-    proof none_between(sounds, self, start, 0, first)
     for end in first..limit {
       invariant are_found_before(spans, sounds, self, start, end)
       invariant spans.size == before + times_from(sounds, self, start, end)
@@ -149,24 +104,6 @@ pub fn Target.occurrences(self, sounds: Transcription) -> List<Span> {
   }
 
   spans
-}
-
-// If a group has some symbols anywhere, adding them in a place never changes its count.
-pub proof fn no_member_counts_again(
-  sounds: Transcription,
-  before: Target,
-  after: Target,
-  added: Pattern,
-) {
-  require after.members == before.members + [added]
-  require any member in before.members { member.symbols == added.symbols and member.place is none }
-  claim times_in(sounds, after) == times_in(sounds, before)
-
-  prove every start: Int {
-    every end: Int {
-      occurs_at(sounds, after, start, end) == occurs_at(sounds, before, start, end)
-    }
-  }
 }
 
 // In a role with no word breaks, each phrase would pass for one word, so places are refused.
