@@ -54,7 +54,8 @@ An excerpt never crosses a change of scene or a blank row, so leave a blank row 
 sings. It may have a note in a column of your own.
 
 **The targets** have the columns `target`, a symbol or a sequence such as `ç t`, and `lessons`, the
-least number of separate lessons that it should be in.
+least number of separate lessons that it should be in. They may also have a `place` and a `group`,
+as [below](#places-and-groups).
 
 A symbol is matched whole, so `e` isn't found in `eː`, nor `t` in `t͡s`. The marks `/ . , ˈ ˌ ‿` are
 printed but aren't sounds, and a sequence runs across them. It doesn't run from one phrase into the
@@ -73,6 +74,61 @@ of nothing but these six, such as `?` for a glottal stop, stays whole. So the `!
 is a symbol of its own. Other punctuation is part of the symbol that it touches: `ç…` isn't `ç`.
 If semicolons separate your cells, a cell with a `;` needs CSV's quotes, which a spreadsheet adds.
 
+## Places and groups
+example/places.csv asks for `r` at the start of a word, for final `p`, `t` and `k` as one
+difficulty, and for `t d` where two words meet:
+
+    group,target,place,lessons
+    ,r,initial,3
+    final stops,p,final,6
+    final stops,t,final,
+    final stops,k,final,
+    ,t d,across,2
+
+Run it with
+
+    tmp/main example/tamino.csv example/places.csv --minutes 0.75 --effort 24
+
+and the summary is:
+
+    Target          Asked  Given  Times sung  In lessons
+    [r] (initial)       3      5           8  2 3 4 5 6
+    {final stops}       6      6          83  1 2 3 4 5 6
+      [p] (final)       -      2           2  1 2
+      [t] (final)       -      6          74  1 2 3 4 5 6
+      [k] (final)       -      4           7  1 2 3 4
+    [t d] (across)      2      4          10  3 4 5 6
+
+**A place** may have capitals. An occurrence in another place isn't counted, marked or chosen for
+that target, and the same symbols with different places are different targets.
+
+| `place` | Where the symbols have to be |
+|-|-|
+| empty | Anywhere. |
+| `initial` | Within one word, at its start. |
+| `final` | Within one word, at its end. A whole word is both initial and final. |
+| `medial` | Within one word, at neither end. |
+| `across` | With the end of a word between two of them. |
+
+A word ends at `/`, at `‿`, at either end of a phrase, and on both sides of the pause symbols `|`
+and `‖`. Nothing else ends one, so **a space or a comma doesn't**. The `!` in `t !` or `t...!` is a
+symbol, so that `t` isn't final, though the one in `t!` can be. Stress isn't a place, and a target's
+marks are dropped, so `ˈa` is every `a`.
+
+**A group** is the rows that have exactly the same `group` name, adjacent or not. It's one target,
+which stands where its first row does and occurs wherever any member does. A stretch of symbols that
+several members match counts once, but stretches that only overlap count separately. The first row
+gives the `lessons`, and later rows repeat that number or leave it empty. No member is promised a
+lesson, so the summary has a row for each, to show one that's neglected or mistyped. A member may
+also be in another group, or be a target by itself, and then counts for each.
+
+If the role never has a target in its place, the short list names the first row that has its
+symbols, or else its letters. These are refused, with the target's row:
+- an unknown place, or `across` for a single symbol
+- a place, when no phrase of the role has `/` or `‿`
+- a group whose first row has no number of lessons, or whose rows disagree
+- the same symbols and place twice in one group, or twice outside groups
+
 ## How it chooses
 1. It gets each target into its lessons, and uses no phrase twice. If they can't all be met, it
    tries to give every target one lesson, then to meet as many requests in full as it can, and then
@@ -86,16 +142,20 @@ If semicolons separate your cells, a cell with a `;` needs CSV's quotes, which a
    Empty lessons go last, except where the least crowded lesson that's left has to wait for room.
 
 ## What's proved, and what's tested
-Proved, for every run that prints its sheets:
+Proved, for every run that prints its sheets, where a group is one target:
 - What's printed is the sheets of a course for the role, the targets and the options that were read.
   Each lesson has the limits that the options give it, and each phrase has its own row's values.
 - No lesson exceeds its minutes or its effort limit. This rests on a check that's made each time a
   phrase is added to a lesson.
 - Every excerpt is whole phrases from consecutive rows of one scene, and no phrase is set twice.
   Only a phrase that stands alone is longer than `--longest`.
-- A target is found wherever its whole symbols stand in a row in a phrase, once, and nowhere else.
+- A target is found wherever its whole symbols stand in a row in a phrase, in its place, once, and
+  nowhere else. Words end just where it says above, and every occurrence is in some place.
+- A group is found wherever any member is, and nowhere else. Each stretch of symbols counts once,
+  however many members match it.
 - A tally lists just the targets that its excerpts have, with the true ×N. In the summary, "Asked",
-  "Given" and "Times sung" are the true numbers.
+  "Given" and "Times sung" are the true numbers. A member's row has its own "Given" and
+  "Times sung".
 - A marked transcription has brackets around every symbol of a target's occurrence, and around no
   other symbol. Apart from those, it's the text of its cell, with single spaces and composed accents.
 - Each symbol that's printed, in a transcription or a target, is a spelling of the one that was
@@ -112,13 +172,14 @@ the course, the short list, and the text of each tally, summary row, marked tran
 
 Only tested:
 - That splitting, which includes numbering the rows and turning minutes into milliseconds, and
-  making the list of targets from its rows. Drawn tables check that stray quotation marks lose no
-  row, and that other columns change nothing.
+  making the list of targets from its rows, with their places, groups and refusals. Drawn tables
+  check that stray quotation marks lose no row, and that other columns change nothing.
 - That typing `g`, `:`, apostrophes or punctuation changes no count, passage or shortfall. A
-  script retypes 1,500 drawn roles, and also checks the hint that a target's letters are in some row.
+  script retypes 3,000 drawn roles, half of them with places and groups. It also checks the hints
+  that a target's symbols or letters are in some row.
 - That a length mark which is parted from its sound is refused.
 - Putting the pieces in the right places on the page, and writing the times, totals, averages and
-  lesson numbers. Two scripts check the sheets against the input, for 1,500 short roles and for one
+  lesson numbers. Two scripts check the sheets against the input, for 3,000 short roles and for one
   of 3,000 phrases, which takes a few seconds at most to plan. A role of that size can take 20 to 50
   seconds with excerpts of an hour, or with targets that ask for hundreds of lessons.
 - That the search finds the best coverage, and is right when it says that none is better. It's
