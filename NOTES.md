@@ -4,7 +4,7 @@
 None.
 
 ## Rules that must always hold
-1. No lesson takes more minutes or more effort than I allowed it.
+1. No lesson takes more minutes or more effort than I allowed it. Its minutes include its rests.
 2. Every excerpt is an unbroken run of whole phrases from one scene, and no phrase is set twice.
 3. A target is counted and marked wherever its whole symbols stand in a row in the place that I
    asked for, and nowhere else.
@@ -17,11 +17,17 @@ None.
    has a letter, changes no count, no choice of passages and no shortfall.
 8. A transcription on a sheet keeps the letters and marks that I typed.
 9. A group counts each stretch of symbols once, however many of its members match it.
+10. Every excerpt is followed by its full rest: its effort times the seconds that I gave.
+11. The time at the top of a sheet is exactly its excerpts and their rests added up.
 
 ## Other rules
 - No phrase comes back in a later lesson.
 - A lesson's effort is the sum of its phrases' ratings, so a rating already allows for the phrase's
-  length. Its minutes are singing time, with each excerpt sung once.
+  length. Its minutes are each excerpt sung once, and the rest after each.
+- A phrase fits a lesson only if its rest does too, so a rest is never shortened to make room. The
+  reasons for short targets, empty lessons and the order of the lessons all go by that.
+- Passages are chosen by the practice that they give for their time with rest. Density, which only
+  breaks ties in the order, goes by the singing alone.
 - The requested number of lessons is a least number.
 - A lesson isn't cut down to keep the order. Only whole lessons are moved, so unequal limits may
   force a dip in the different targets per excerpt.
