@@ -1,11 +1,13 @@
 // How much a passage would do for a lesson. This only ranks the choices, and no rule rests on it.
 import ./brief { Brief, Hit }
 import ./draft { Draft }
-import ./load { Load }
+import ./load { Amount, Load }
 
-// The part of a lesson's time that a load takes, plus the part of its effort.
-pub fn share(load: Load, limit: Load) -> F64 {
-  F64(load.ms) / F64(max(limit.ms, 1)) + F64(load.effort) / F64(max(limit.effort, 1))
+// The part of a lesson's time that a load takes with its rest, plus the part of its effort.
+pub fn share(load: Load, limit: Load, rest_ms: Amount) -> F64 {
+  // The typical phrase needn't fit any lesson, so its rest may be too long for an Int.
+  ms = F64(load.ms) + F64(load.effort) * F64(rest_ms)
+  ms / F64(max(limit.ms, 1)) + F64(load.effort) / F64(max(limit.effort, 1))
 }
 
 // How many different targets an excerpt of this lesson should have. It climbs from one in the first
@@ -36,11 +38,13 @@ pub data Addition { hits: [Hit], load: Load, targets_in_excerpt: Int, starts_exc
 // in the course.
 pub fn of(draft: Draft, lesson: Size, addition: Addition) -> F64 {
   limit = draft.brief.limits[lesson]
-  var cost = share(addition.load, limit)
+  var cost = share(addition.load, limit, draft.brief.rest_ms)
 
   // Finding the place and the pitch is ranked as one more phrase, or else a lone phrase would
   // always beat a run of them. It doesn't count against the limits.
-  if addition.starts_excerpt { cost += share(draft.brief.typical, limit) }
+  if addition.starts_excerpt {
+    cost += share(draft.brief.typical, limit, draft.brief.rest_ms)
+  }
 
   misfit = 1.0 + (F64(addition.targets_in_excerpt) - aim(draft.brief, lesson)).abs()
   practice(draft, lesson, addition.hits) / (cost * misfit * misfit)

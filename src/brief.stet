@@ -56,6 +56,7 @@ pub type Brief {
   pub readonly targets: List<Target>,
   pub readonly limits: List<Load>,         // one for each lesson
   pub readonly longest_ms: Amount,         // for an excerpt of more than one phrase
+  pub readonly rest_ms: Amount,            // for each point of effort, and 0 without --rest
   pub readonly hits: List<List<Hit>>,      // for each phrase, the targets that it has
   pub readonly sources: List<List<Size>>,  // for each target, the phrases that have it
   pub readonly most_targets: Int,          // the most different targets in one phrase
@@ -71,12 +72,14 @@ pub fn Brief.new(
   take targets: List<Target>,
   take limits: List<Load>,
   longest_ms: Amount,
+  rest_ms: Amount,
 ) -> Brief {
   proved require are_linked(phrases)
 
   // The claims about a course are about the role, targets and limits that the coach gave.
   claim result.phrases == old phrases and result.targets == old targets
   claim result.limits == old limits and result.longest_ms == longest_ms
+  claim result.rest_ms == rest_ms
 
   var hits = List.filled(phrases.size, List<Hit>())
   var sources = List.filled(targets.size, List<Size>())
@@ -105,13 +108,17 @@ pub fn Brief.new(
     effort: median(phrases.map(phrase => phrase.load.effort)),
   }
 
-  Brief { phrases, targets, limits, longest_ms, hits, sources, most_targets, typical }
+  Brief { phrases, targets, limits, longest_ms, rest_ms, hits, sources, most_targets, typical }
 }
 
 fn median(amounts: [Amount]) -> Amount {
   require not amounts.is_empty()
 
   amounts.sorted()[amounts.size / 2]
+}
+
+pub fn Brief.fits(self, phrase: Size, room: Load) -> Bool {
+  @phrases[phrase].load.fits(room, @rest_ms)
 }
 
 // The most lessons that the role could give a target if the others didn't matter, up to the number
@@ -122,7 +129,7 @@ pub fn Brief.supply(self, target: Size) -> Int {
   var left = copy @sources[target], supplied = 0
   left.sort_by(phrase => -@phrases[phrase].load.effort)
   for limit in @limits.sorted_by(each => each.ms) {
-    at = left.find_where(phrase => @phrases[phrase].load.is_within(limit)) else continue
+    at = left.find_where(phrase => @fits(phrase, limit)) else continue
     _ = left.remove(at)
     supplied += 1
   }

@@ -11,3 +11,8 @@ test "the supply pairs unequal lessons with the phrases that suit them" {
   expect brief_of(["1,1,a", "1,5,a", "2,9,a"], ["a,3"], limits).supply(0) == 3
   expect brief_of(["1,1,a", "1,6,a", "2,9,a"], ["a,3"], limits).supply(0) == 2
 }
+
+test "the supply leaves out a phrase whose rest doesn't fit" {
+  phrases = ["1,2,a", "1,3,a", "5,0,a"]
+  expect brief_of(phrases, ["a,3"], List.filled(3, limit(5, 9)), rest_ms: 2000).supply(0) == 2
+}

@@ -83,18 +83,22 @@ pub fn first_draft(brief: Brief) -> Draft {
 
 // The short targets that a phrase would bring to a lesson, for each share of the lesson it takes.
 pub fn thrift(draft: Draft, phrase: Size, lesson: Size) -> F64 {
-  brought = draft.brief.hits[phrase].count(hit => {
+  brief = draft.brief
+  brought = brief.hits[phrase].count(hit => {
     draft.counts[lesson][hit.target] == 0 and is_short(draft, hit.target)
   })
 
-  F64(brought) / appeal.share(draft.brief.phrases[phrase].load, draft.brief.limits[lesson])
+  F64(brought) / appeal.share(brief.phrases[phrase].load, brief.limits[lesson], brief.rest_ms)
 }
 
 // A plan that covers as much but leaves more room is a step toward one that covers more.
 fn promise(draft: Draft) -> F64 {
   covered = score(draft)
   var room = 0.0
-  for lesson, limit in draft.brief.limits { room += appeal.share(draft.room[lesson], limit) }
+  for lesson, limit in draft.brief.limits {
+    room += appeal.share(draft.room[lesson], limit, rest_ms: 0)
+  }
+
   F64(covered.targets + covered.requests + covered.lessons) + room
 }
 

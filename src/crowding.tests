@@ -1,6 +1,6 @@
 import random
 import ./course { Course }
-import ./load { Load }
+import ./load { Amount, Load }
 import ./samples { brief_of, every_order, limit }
 
 const phrases: List<Text> = ["5,1,a b", "", "1,1,a a a", "", "2,1,a"]
@@ -27,8 +27,8 @@ test "a lesson isn't moved to where it wouldn't fit" {
 }
 
 // The order that lessons of one phrase each end up in, when phrase i starts in lesson i.
-fn arranged(rows: [Str], limits: [Load]) -> List<List<Size>> {
-  var draft = Draft(brief_of(rows, ["a,1", "b,1", "c,1"], limits))
+fn arranged(rows: [Str], limits: [Load], rest_ms: Amount = 0) -> List<List<Size>> {
+  var draft = Draft(brief_of(rows, ["a,1", "b,1", "c,1"], limits, rest_ms: rest_ms))
   for lesson in 0..min(rows.size, limits.size) {
     if draft.can_add(lesson, lesson) { draft.add(lesson, lesson) }
   }
@@ -82,4 +82,10 @@ test "the lessons are in the best order that fits, out of all that there are" (s
     expect fitting.has(found)
     expect (found.map(at => different[at]), found.map(at => densities[at])) == best
   }
+}
+
+test "density leaves out the rests, but a lesson only moves to where they fit" {
+  rows = ["1,3,a", "2,0,a"]
+  expect arranged(rows, [limit(4, 9), limit(4, 9)], rest_ms: 1000) == [[1], [0]]
+  expect arranged(rows, [limit(4, 9), limit(3, 9)], rest_ms: 1000) == [[0], [1]]
 }

@@ -60,9 +60,10 @@ pub type Draft {
     if slot.lesson is some(lesson) { lesson < @room.size }
   }
 
-  // A lesson's phrases and its room, which is never negative, add up to its limit.
+  // A lesson's phrases, their rests and its room, which is never negative, add up to its limit.
   claim every lesson, room in @room {
-    ms_in(@slots, lesson) + room.ms == @brief.limits[lesson].ms
+    ms_in(@slots, lesson) + effort_in(@slots, lesson) * @brief.rest_ms + room.ms
+        == @brief.limits[lesson].ms
       and effort_in(@slots, lesson) + room.effort == @brief.limits[lesson].effort
   }
 
@@ -91,7 +92,7 @@ pub fn Draft.new(brief: Brief) -> Draft {
 pub fn Draft.lesson_of(self, phrase: Size) -> Size? { @slots[phrase].lesson }
 
 pub fn Draft.can_add(self, phrase: Size, lesson: Size) -> Bool {
-  @slots[phrase].lesson is none and @slots[phrase].load.is_within(@room[lesson])
+  @slots[phrase].lesson is none and @slots[phrase].load.fits(@room[lesson], @brief.rest_ms)
 }
 
 pub fn Draft.add(edit self, phrase: Size, lesson: Size) {
@@ -114,7 +115,7 @@ pub fn Draft.add(edit self, phrase: Size, lesson: Size) {
     @counts[lesson][hit.target] += hit.count
   }
 
-  @room[lesson] = @room[lesson].minus(@slots[phrase].load)
+  @room[lesson] = @room[lesson].minus(@slots[phrase].load.with_rest(@brief.rest_ms))
   @slots[phrase].lesson = lesson
   proof one_slot_changes(old @slots, @slots, @brief.phrases, phrase)
 }
@@ -146,7 +147,7 @@ pub fn Draft.remove(edit self, phrase: Size) {
     if @counts[lesson][hit.target] == 0 { @lessons_with[hit.target] -= 1 }
   }
 
-  @room[lesson] = @room[lesson].plus(@slots[phrase].load)
+  @room[lesson] = @room[lesson].plus(@slots[phrase].load.with_rest(@brief.rest_ms))
   @slots[phrase].lesson = none
   proof one_slot_changes(old @slots, @slots, @brief.phrases, phrase)
 }

@@ -27,3 +27,13 @@ test "an excerpt ends at a gap, at a break, and before it grows too long" {
   expect excerpts.map(each => (each.first, each.end)) == [(0, 2), (3, 4), (4, 6), (6, 7), (7, 8)]
   expect excerpts[0].load == limit(3, 3)
 }
+
+test "a phrase takes room for its full rest, and gives it back" {
+  phrases = ["1,2,a", "3,2,a", "3.001,2,a", "6,0,a", "1,4,a"]
+  var draft = Draft(brief_of(phrases, ["a,1"], [limit(10, 9)], rest_ms: 1500))
+  draft.add(0, 0)
+  expect [1, 2, 3, 4].map(at => draft.can_add(at, 0)) == [true, false, true, false]
+
+  draft.remove(0)
+  expect draft.room == [limit(10, 9)]
+}

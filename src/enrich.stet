@@ -35,9 +35,7 @@ fn give_first_phrase(edit draft: Draft, lesson: Size, edit asked: Set<Size>) -> 
 
   for phrase in 0..draft.brief.phrases.size {
     lender = draft.lesson_of(phrase) else continue
-    if not draft.brief.phrases[phrase].load.is_within(draft.room[lesson]) or asked.has(phrase) {
-      continue
-    }
+    if not draft.brief.fits(phrase, draft.room[lesson]) or asked.has(phrase) { continue }
 
     asked.add(phrase)
     draft.remove(phrase)
@@ -97,7 +95,7 @@ fn best_from(draft: Draft, lesson: Size, first: Size, fair_share: Int) -> Offer?
       if owner != lesson { break }
       starts_excerpt = false
     } else {
-      if not phrase.load.is_within(draft.room[lesson].minus(added)) { break }
+      if not brief.fits(at, draft.room[lesson].minus(added.with_rest(brief.rest_ms))) { break }
       added = added.plus(phrase.load)
       add_hits(edit added_hits, hits)
       if not hits.is_empty() { added_sources += 1 }

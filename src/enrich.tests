@@ -40,3 +40,9 @@ test "when the role runs out, a lesson that has several phrases gives one to an 
   fill(edit draft)
   expect [0, 1, 2].map(lesson => draft.phrases_in(lesson)) == [[1], [0], []]
 }
+
+test "a long easy phrase beats a short hard one that needs a long rest" {
+  phrases = ["1,4,a", "", "20,1,a"]
+  expect filled(brief_of(phrases, ["a,1"], [limit(25, 4)])) == [[0]]
+  expect filled(brief_of(phrases, ["a,1"], [limit(25, 4)], rest_ms: 5000)) == [[1]]
+}

@@ -15,6 +15,17 @@ pub fn Load.minus(self, part: Load) -> Load {
   Load { ms: @ms - part.ms, effort: @effort - part.effort }
 }
 
+// What this singing takes from a lesson, with `rest_ms` of rest for each point of its effort. An
+// excerpt's rest is the sum of its phrases' rests, so it doesn't matter how they're joined.
+pub fn Load.with_rest(self, rest_ms: Amount) -> Load {
+  Load { ms: @ms + @effort * rest_ms, effort: @effort }
+}
+
+// Whether there's room for this singing and its rest. A rest too long for an Int fits nowhere.
+pub fn Load.fits(self, room: Load, rest_ms: Amount) -> Bool {
+  @is_within(room) and @effort.checked_mul(rest_ms) is some(rest) and rest <= room.ms - @ms
+}
+
 type Thousandths = Decimal(3)
 
 // What the readers below accept, for messages.

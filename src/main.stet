@@ -115,7 +115,7 @@ fn read_brief(options: Options) -> Brief {
   phrases = read_table(options.role, role.read)
   has_word_breaks = phrases.any(phrase => phrase.sounds.has_word_breaks())
   wanted = read_table(options.targets, text => targets.read(text, has_word_breaks))
-  Brief(phrases, wanted, limits, longest_ms)
+  Brief(phrases, wanted, limits, longest_ms, rest_ms: 0)
 }
 
 fn main() -> u8 {

@@ -1,7 +1,7 @@
 // Compares the planner with models that try every way to give phrases to lessons.
 import random
 import ./draft { Draft, Excerpt }
-import ./load { Load }
+import ./load { Amount, Load }
 import ./samples { brief_of, every_order, limit }
 import ./sheets
 
@@ -9,14 +9,14 @@ const sounds: List<Text> = ["a", "b", "c", "d"]
 
 data Line { load: Load, sounds: List<Text>, is_after_break: Bool }
 data Wanted { sounds: List<Text>, lessons: Int }
-data World { lines: List<Line>, wanted: List<Wanted>, limits: List<Load> }
+data World { lines: List<Line>, wanted: List<Wanted>, limits: List<Load>, rest_ms: Amount }
 
 fn Line.has(self, target: Wanted) -> Bool {
   " {@sounds.join(" ")} ".contains(" {target.sounds.join(" ")} ")
 }
 
 // The limits are tight and often equal, since that's where the search has most to do.
-fn draw_world(edit rng: random.Rng, phrases: Size, lessons: Size) -> World {
+fn draw_world(edit rng: random.Rng, phrases: Size, lessons: Size, has_rests: Bool) -> World {
   lines = List.filled_by(phrases, _ => Line {
     load: limit(1 + rng.below(4), rng.below(4)),
     sounds: List.filled_by(1 + rng.below(3), _ => ["a", "b", "c", "d", "x"][rng.below(5)]),
@@ -37,19 +37,20 @@ fn draw_world(edit rng: random.Rng, phrases: Size, lessons: Size) -> World {
   }
 
   wanted = targets.map(target => Wanted { sounds: target, lessons: 1 + rng.below(max(lessons, 3)) })
-  World { lines, wanted, limits }
+  rest_ms = [1, 250, 500, 1000, 2000][rng.below(5)]
+  World { lines, wanted, limits, rest_ms: if has_rests { rest_ms } else { 0 } }
 }
 
-fn small_world(seed: u32) -> World {
+fn small_world(seed: u32, has_rests: Bool) -> World {
   var rng = random.new(seed)
   (phrases, lessons) = (3 + rng.below(4), 1 + rng.below(3))
-  draw_world(edit rng, phrases, lessons)
+  draw_world(edit rng, phrases, lessons, has_rests)
 }
 
-fn large_world(seed: u32) -> World {
+fn large_world(seed: u32, has_rests: Bool) -> World {
   var rng = random.new(seed)
   (phrases, lessons) = (7 + rng.below(6), 2 + rng.below(5))
-  draw_world(edit rng, phrases, lessons)
+  draw_world(edit rng, phrases, lessons, has_rests)
 }
 
 fn World.brief(self) -> Brief {
@@ -60,7 +61,13 @@ fn World.brief(self) -> Brief {
   }
 
   wanted = @wanted.map(target => "{target.sounds.join(" ")},{target.lessons}")
-  brief_of(rows.map(row => row[..]), wanted.map(row => row[..]), @limits, longest_seconds: 6)
+  brief_of(
+    rows.map(row => row[..]),
+    wanted.map(row => row[..]),
+    @limits,
+    longest_seconds: 6,
+    rest_ms: @rest_ms,
+  )
 }
 
 // For each target, the lessons that have it, up to the number requested.
@@ -71,7 +78,7 @@ fn World.given(self, lessons: [List<Int>]) -> List<Int> {
 }
 
 fn World.fits(self, phrases: [Int], lesson: Size) -> Bool {
-  phrases.sum(at => @lines[at].load.ms) <= @limits[lesson].ms
+  phrases.sum(at => @lines[at].load.ms + @lines[at].load.effort * @rest_ms) <= @limits[lesson].ms
     and phrases.sum(at => @lines[at].load.effort) <= @limits[lesson].effort
 }
 
@@ -164,7 +171,7 @@ fn expect_best_coverage(world: World, outcomes: [List<Int>]) {
 }
 
 test "a small role gets the best coverage there is, and true supplies" (seed: u32) {
-  world = small_world(seed)
+  world = small_world(seed, each(false, true))
   outcomes = world.every_outcome()
   expect_best_coverage(world, outcomes)
   expect Set.of(world.outcomes_by_lesson()) == Set.of(outcomes)
@@ -172,7 +179,7 @@ test "a small role gets the best coverage there is, and true supplies" (seed: u3
 
 test "so does a role of up to twelve phrases in up to six lessons" (seed: u32) {
   set_time_limit(120s)
-  world = large_world(seed)
+  world = large_world(seed, each(false, true))
   expect_best_coverage(world, world.outcomes_by_lesson())
 }
 
@@ -195,7 +202,8 @@ fn ranked(averages: [F64]) -> List<(F64, Bool)> {
 }
 
 test "excerpts are compact, and go from isolated to crowded" (seed: u32, is_large: Bool) {
-  world = if is_large { large_world(seed) } else { small_world(seed) }
+  has_rests = each(false, true)
+  world = if is_large { large_world(seed, has_rests) } else { small_world(seed, has_rests) }
   brief = world.brief()
   course = plan(brief).course
   var averages = List<F64>()
@@ -230,7 +238,8 @@ test "a lesson is only empty if no phrase with a target is left that fits it" (
   seed: u32,
   is_sparse: Bool,
 ) {
-  world = if is_sparse { sparse_world(seed) } else { large_world(seed) }
+  has_rests = each(false, true)
+  world = if is_sparse { sparse_world(seed, has_rests) } else { large_world(seed, has_rests) }
   brief = world.brief()
   lessons = phrases_by_lesson(plan(brief).course)
   for at, line in world.lines {
@@ -255,17 +264,18 @@ fn World.most_lessons_filled(self) -> Int {
 }
 
 // Few phrases and limits that all differ, so that lessons are often empty or hard to move.
-fn sparse_world(seed: u32) -> World {
+fn sparse_world(seed: u32, has_rests: Bool) -> World {
   var rng = random.new(seed)
   (phrases, lessons) = (2 + rng.below(5), 2 + rng.below(4))
-  var world = draw_world(edit rng, phrases, lessons)
+  var world = draw_world(edit rng, phrases, lessons, has_rests)
   for edit each in world.limits { each = limit(1 + rng.below(4), rng.below(5)) }
   for edit target in world.wanted { target.lessons = 1 + rng.below(2) }
   world
 }
 
 test "no plan leaves fewer lessons empty" (seed: u32, is_sparse: Bool) {
-  world = if is_sparse { sparse_world(seed) } else { large_world(seed) }
+  has_rests = each(false, true)
+  world = if is_sparse { sparse_world(seed, has_rests) } else { large_world(seed, has_rests) }
   brief = world.brief()
   filled = plan(brief).course.lessons.count(lesson => not lesson.is_empty())
   expect filled == world.most_lessons_filled()
@@ -287,8 +297,9 @@ fn World.dips(self, lessons: [List<Excerpt>], order: [Size]) -> Bool {
 
 test "the work only gets easier if it does in every order that fits" (seed: u32) {
   var rng = random.new(seed)
+  has_rests = each(false, true)
   for _ in 0..10 {
-    world = sparse_world(u32(rng.below(1 << 32)))
+    world = sparse_world(u32(rng.below(1 << 32)), has_rests)
     brief = world.brief()
     course = plan(brief).course
     lessons = phrases_by_lesson(course)

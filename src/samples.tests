@@ -11,13 +11,20 @@ pub fn targets_of(text: Str) -> List<Target> { targets.read(text, role_has_word_
 pub fn target_of(sounds: Str) -> Target { targets_of("target,lessons\n\"{sounds}\",1")[0] }
 
 // Each phrase is "seconds,effort,sounds", or "" for a break. Each target is "sounds,lessons".
-pub fn brief_of(phrases: [Str], wanted: [Str], limits: [Load], longest_seconds: Int = 30) -> Brief {
+pub fn brief_of(
+  phrases: [Str],
+  wanted: [Str],
+  limits: [Load],
+  longest_seconds: Int = 30,
+  rest_ms: Amount = 0,
+) -> Brief {
   rows = phrases.map(phrase => if phrase.is_empty() { "" } else { "Aria,{phrase}" })
   Brief(
     role.read("scene,seconds,effort,sounds\n" + rows.join("\n")),
     targets_of("target,lessons\n" + wanted.join("\n")),
     copy limits,
     longest_seconds * 1000,
+    rest_ms,
   )
 }
 
