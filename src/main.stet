@@ -18,10 +18,11 @@ data Options {
   // a CSV file with the columns scene, seconds, effort, sounds, and maybe bar and words
   role: cli.File,
   targets: cli.File,  // a CSV file with the columns target, lessons, and maybe place and group
-  minutes: Text,  // the most singing time in a lesson, as 2.5, or for each lesson, as 2,2,3,3,4,4
+  minutes: Text,  // the most time in a lesson, with rests, as 2.5, or for each, as 2,2,3,3,4,4
   effort: Text,  // the most that a lesson's effort ratings may add up to, or a list likewise
   lessons: LessonCount = 6,  // how many lessons there are
   longest: Text = "30",  // join phrases into excerpts of at most this many seconds
+  rest: Text?,  // after each excerpt, rest this many seconds for each point of its effort
 }
 
 Options is cli.Cli {
@@ -29,8 +30,11 @@ Options is cli.Cli {
   targets as "TARGETS",
   minutes as "--minutes MINUTES",
   effort as "--effort EFFORT",
-  longest as "--longest SECONDS"
+  longest as "--longest SECONDS",
+  rest as "--rest SECONDS"
 }
+
+const wrong_rest = "--rest has to be {load.time_format}"
 
 // The part of an option that's meant for a lesson.
 spec fn value_for(written: Str, lesson: Int) -> Str {
@@ -111,11 +115,16 @@ fn read_brief(options: Options) -> Brief {
   longest_ms = load.read_seconds(options.longest)
     else fail Mistake { message: "--longest has to be {load.time_format}" }
 
+  rest_ms = match options.rest {
+    some(seconds) => load.read_seconds(seconds) else fail Mistake { message: wrong_rest }
+    none => 0
+  }
+
   limits = List.filled_by(count, lesson => Load { ms: times[lesson], effort: efforts[lesson] })
   phrases = read_table(options.role, role.read)
   has_word_breaks = phrases.any(phrase => phrase.sounds.has_word_breaks())
   wanted = read_table(options.targets, text => targets.read(text, has_word_breaks))
-  Brief(phrases, wanted, limits, longest_ms, rest_ms: 0)
+  Brief(phrases, wanted, limits, longest_ms, rest_ms)
 }
 
 fn main() -> u8 {
@@ -130,7 +139,14 @@ fn main() -> u8 {
     }
   }
 
-  options = cli.read<Options>("diction") catch e { return cli.report(e) }
+  options = cli.read<Options>("diction") catch e {
+    if "{e.name}" == "--rest" {
+      return io.report(2, "diction: {system.unquoted_line(wrong_rest)}")
+    }
+
+    return cli.report(e)
+  }
+
   brief = read_brief(options) catch mistake {
     return io.report(2, "diction: {system.unquoted_line(mistake.message)}")
   }

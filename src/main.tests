@@ -18,10 +18,14 @@ fn with_tool(scene: fn()) {
 
 fn run_with(options: Str) -> CommandResult { run_command("role.csv targets.csv {options}") }
 
-fn run_on(phrases: Str, wanted: Str, lessons: Int = 1) -> CommandResult {
+fn run_on_with(phrases: Str, wanted: Str, options: Str) -> CommandResult {
   write_file("role.csv", phrases)
   write_file("targets.csv", wanted)
-  run_with("--lessons {lessons} --minutes 1 --effort 9")
+  run_with(options)
+}
+
+fn run_on(phrases: Str, wanted: Str, lessons: Int = 1) -> CommandResult {
+  run_on_with(phrases, wanted, "--lessons {lessons} --minutes 1 --effort 9")
 }
 
 fn refusal(message: Str) -> CommandResult {
@@ -453,5 +457,215 @@ test "a group that the role never has is short, and so are targets out of place"
 
   with_tool(() => {
     expect run_on(phrases, wanted) == CommandResult { stdout: expected }
+  })
+}
+
+test "each excerpt is followed by its rest, and the lesson's time has both" with scenarios {
+  phrases = "scene,seconds,effort,sounds\nA,4,3,ɪ ç\nB,8,5,d ɔ x / n ɪ ç t\n"
+  wanted = "target,lessons\nç,1\nx,1\n"
+  options = "--lessons 1 --minutes 2 --effort 20 --rest 2"
+  expected = """
+    Lesson 1 of 1
+    =============
+    Time 0:28 of 2:00 with 0:16 of rest, effort 8 of 20
+    Targets: [ç] ×2, [x] ×1
+    Different targets per excerpt: 1.5
+
+    1. A (row 2)
+       0:04, effort 3. Targets: [ç] ×1
+           ɪ [ç]
+       Rest 0:06
+
+    2. B (row 3)
+       0:08, effort 5. Targets: [ç] ×1, [x] ×1
+           d ɔ [x] / n ɪ [ç] t
+       Rest 0:10
+
+
+    Summary
+    =======
+    Target  Asked  Given  Times sung  In lessons
+    [ç]         1      1           2  1
+    [x]         1      1           1  1
+
+
+    Every target is in as many lessons as requested.
+
+    """
+
+  with_tool(() => {
+    expect run_on_with(phrases, wanted, options) == CommandResult { stdout: expected }
+  })
+}
+
+test "joined phrases have one rest, which doesn't count toward --longest" with scenarios {
+  phrases = "scene,seconds,effort,words,sounds\nA,4,1,ich,ɪ ç\n,5,3,dich nicht,d ɪ ç / n ɪ ç t\n"
+  wanted = "target,lessons\nç,1\n"
+  options = "--lessons 1 --minutes 2 --effort 20 --longest 9 --rest 1.5"
+  expected = """
+    Lesson 1 of 1
+    =============
+    Time 0:15 of 2:00 with 0:06 of rest, effort 4 of 20
+    Targets: [ç] ×3
+    Different targets per excerpt: 1.0
+
+    1. A (rows 2-3)
+       0:09, effort 4. Targets: [ç] ×3
+         ich
+           ɪ [ç]
+         dich nicht
+           d ɪ [ç] / n ɪ [ç] t
+       Rest 0:06
+
+
+    Summary
+    =======
+    Target  Asked  Given  Times sung  In lessons
+    [ç]         1      1           3  1
+
+
+    Every target is in as many lessons as requested.
+
+    """
+
+  with_tool(() => {
+    expect run_on_with(phrases, wanted, options) == CommandResult { stdout: expected }
+  })
+}
+
+test "an excerpt of effort 0 has no rest, and an empty lesson has no time" with scenarios {
+  phrases = "scene,seconds,effort,sounds\nA,3,0,m ɪ ç\n"
+  wanted = "target,lessons\nç,1\n"
+  options = "--lessons 2 --minutes 1 --effort 9 --rest 5"
+  expected = """
+    Lesson 1 of 2
+    =============
+    Time 0:03 of 1:00 with 0:00 of rest, effort 0 of 9
+    Targets: [ç] ×1
+    Different targets per excerpt: 1.0
+
+    1. A (row 2)
+       0:03, effort 0. Targets: [ç] ×1
+           m ɪ [ç]
+
+
+    Lesson 2 of 2
+    =============
+    No passage with a target is left that fits.
+
+
+    Summary
+    =======
+    Target  Asked  Given  Times sung  In lessons
+    [ç]         1      1           1  1
+
+
+    Every target is in as many lessons as requested.
+
+    """
+
+  with_tool(() => {
+    expect run_on_with(phrases, wanted, options) == CommandResult { stdout: expected }
+  })
+}
+
+test "a rest isn't rounded" with scenarios {
+  phrases = "scene,seconds,effort,sounds\nA,4.5,5,l ɪ ç t\n"
+  wanted = "target,lessons\nç,1\n"
+  options = "--lessons 1 --minutes 5 --effort 9 --rest 12.125"
+  expected = """
+    Lesson 1 of 1
+    =============
+    Time 1:05.125 of 5:00 with 1:00.625 of rest, effort 5 of 9
+    Targets: [ç] ×1
+    Different targets per excerpt: 1.0
+
+    1. A (row 2)
+       0:04.5, effort 5. Targets: [ç] ×1
+           l ɪ [ç] t
+       Rest 1:00.625
+
+
+    Summary
+    =======
+    Target  Asked  Given  Times sung  In lessons
+    [ç]         1      1           1  1
+
+
+    Every target is in as many lessons as requested.
+
+    """
+
+  with_tool(() => {
+    expect run_on_with(phrases, wanted, options) == CommandResult { stdout: expected }
+  })
+}
+
+test "a rest doesn't make an excerpt less dense" with scenarios {
+  phrases = "scene,seconds,effort,sounds\nA,2,5,ɪ ç\nB,6,0,d ɪ ç\n"
+  wanted = "target,lessons\nç,1\n"
+  options = "--lessons 1 --minutes 2 --effort 20 --rest 3"
+  expected = """
+    Lesson 1 of 1
+    =============
+    Time 0:23 of 2:00 with 0:15 of rest, effort 5 of 20
+    Targets: [ç] ×2
+    Different targets per excerpt: 1.0
+
+    1. B (row 3)
+       0:06, effort 0. Targets: [ç] ×1
+           d ɪ [ç]
+
+    2. A (row 2)
+       0:02, effort 5. Targets: [ç] ×1
+           ɪ [ç]
+       Rest 0:15
+
+
+    Summary
+    =======
+    Target  Asked  Given  Times sung  In lessons
+    [ç]         1      1           2  1
+
+
+    Every target is in as many lessons as requested.
+
+    """
+
+  with_tool(() => {
+    expect run_on_with(phrases, wanted, options) == CommandResult { stdout: expected }
+  })
+}
+
+test "--rest is refused unless it has one number above 0" with scenarios {
+  with_tool(() => {
+    for value in [" 0", " 1,2", " -1", " 1.0005", " long", " 1e99", " -x", "=", ""] {
+      expect run_with("--lessons 2 --minutes 1 --effort 9 --rest{value}")
+        == refusal("--rest has to be a number above 0 with at most 3 decimals")
+    }
+  })
+}
+
+test "a lesson's last rest has to fit it too" with scenarios {
+  phrases = "scene,seconds,effort,sounds\nA,4,1,ɪ ç\n"
+  wanted = "target,lessons\nç,1\n"
+  options = "--lessons 1 --minutes 1 --effort 9"
+  with_tool(() => {
+    expect run_on_with(phrases, wanted, "{options} --rest 56").stdout
+      .contains("Time 1:00 of 1:00 with 0:56 of rest")
+    expect run_on_with(phrases, wanted, "{options} --rest 56.001").stdout
+      .ends_with("The role has it in 1 phrase, but no more can fit a lesson's limits.\n")
+  })
+}
+
+test "a phrase is left out if its rest is too long to count" with scenarios {
+  most = Int.max_value()
+  phrases = "scene,seconds,effort,sounds\nA,1,0,a\nA,1,{most},a\nA,1,{most},a\n"
+  rest = each("0.001", "2", "{most / 1000}")
+  options = "--lessons 2 --minutes {most / 60_000} --effort {most} --rest {rest}"
+  with_tool(() => {
+    run = run_on_with(phrases, "target,lessons\na,2\n", options)
+    expect run.exit_code == 0 and run.stdout.contains("1. A (row 2)")
+    expect run.stdout.contains("1 of 2 lessons. The role has it in 3 phrases, but no more can fit")
   })
 }

@@ -4,7 +4,7 @@ import ./brief { Brief, phrases_having, times_sung_in }
 import ./course { Course }
 import ./crowding
 import ./draft { Excerpt }
-import ./load { Amount }
+import ./load { Amount, Load }
 import ./pattern { Pattern }
 import ./planner { Plan }
 import ./role { Phrase }
@@ -31,15 +31,12 @@ fn clock(ms: Amount) -> Text {
 fn lesson_sheet(course: Course, lesson: Size) -> Text {
   brief = course.brief
   excerpts = course.lessons[lesson]
-  limit = brief.limits[lesson]
   var sheet = heading("Lesson {lesson + 1} of {course.lessons.size}")
   if excerpts.is_empty() {
     return sheet + "No passage with a target is left that fits.\n"
   }
 
-  ms = excerpts.sum(excerpt => excerpt.load.ms)
-  effort = excerpts.sum(excerpt => excerpt.load.effort)
-  sheet.add("Singing time {clock(ms)} of {clock(limit.ms)}, effort {effort} of {limit.effort}\n")
+  sheet.add(time_line(excerpts, brief.limits[lesson], brief.rest_ms))
   sheet.add("Targets: {tally(brief, excerpts)}\n")
   sheet.add("Different targets per excerpt: {crowding.of(brief, excerpts).0.to_fixed(1)}\n")
   for at, excerpt in excerpts {
@@ -51,9 +48,29 @@ fn lesson_sheet(course: Course, lesson: Size) -> Text {
       if not phrase.words.is_empty() { sheet.add("     {phrase.words}\n") }
       sheet.add("       {marked(brief, phrase)}\n")
     }
+
+    sheet.add(rest_line(excerpt, brief.rest_ms))
   }
 
   sheet
+}
+
+fn time_line(excerpts: [Excerpt], limit: Load, rest_ms: Amount) -> Text {
+  singing = excerpts.sum(excerpt => excerpt.load.ms)
+  effort = excerpts.sum(excerpt => excerpt.load.effort)
+  rest = effort * rest_ms
+  time = if rest_ms == 0 {
+    "Singing time {clock(singing)} of {clock(limit.ms)}"
+  } else {
+    "Time {clock(singing + rest)} of {clock(limit.ms)} with {clock(rest)} of rest"
+  }
+
+  "{time}, effort {effort} of {limit.effort}\n"
+}
+
+fn rest_line(excerpt: Excerpt, rest_ms: Amount) -> Text {
+  rest = excerpt.load.effort * rest_ms
+  if rest == 0 { "" } else { "   Rest {clock(rest)}\n" }
 }
 
 fn place(phrases: [Phrase]) -> Text {
