@@ -50,9 +50,10 @@ class Lesson:
     phrases: list
     crowding: Fraction  # the different targets in an average excerpt
 
-    def fits(self, limit):
+    def fits(self, limit, rest_ms):
         ms, effort = limit
-        return total_ms(self.phrases) <= ms and total_effort(self.phrases) <= effort
+        time = total_ms(self.phrases) + total_effort(self.phrases) * rest_ms
+        return time <= ms and total_effort(self.phrases) <= effort
 
 
 def total_ms(phrases):
@@ -154,7 +155,7 @@ def target_rows(targets):
     return [("group", "target", "place", "lessons"), *first, *later]
 
 
-def check_excerpt(text, number, unused, targets, longest_ms):
+def check_excerpt(text, number, unused, targets, longest_ms, rest_ms):
     """Returns its phrases, and takes them out of `unused`."""
     first, last = re.search(r"\(rows? (\d+)-?(\d*)\)", text).groups()
     rows = range(int(first), int(last or first) + 1)
@@ -170,11 +171,13 @@ def check_excerpt(text, number, unused, targets, longest_ms):
     lines.append(f"   {load}. Targets: {tally(phrases, targets)}")
     for p in phrases:
         lines += [f"     {p.words}"] * bool(p.words) + [f"       {written(p, targets)}"]
+    if rest_ms and total_effort(phrases):
+        lines.append(f"   Rest {clock(total_effort(phrases) * rest_ms)}")
     assert text.split("\n") == lines, (text, lines)
     return phrases
 
 
-def check_lesson(sheet, title, limit, unused, targets, longest_ms):
+def check_lesson(sheet, title, limit, unused, targets, longest_ms, rest_ms):
     head, *texts = sheet.split("\n\n")
     printed_title, _underline, *totals = head.split("\n")
     assert printed_title == title, head
@@ -183,7 +186,8 @@ def check_lesson(sheet, title, limit, unused, targets, longest_ms):
         return Lesson([], EMPTY)
 
     excerpts = [
-        check_excerpt(text, at + 1, unused, targets, longest_ms) for at, text in enumerate(texts)
+        check_excerpt(text, at + 1, unused, targets, longest_ms, rest_ms)
+        for at, text in enumerate(texts)
     ]
     different = [sum(times_sung(each, target) > 0 for target in targets) for each in excerpts]
     occurrences = [sum(times_sung(each, target) for target in targets) for each in excerpts]
@@ -192,9 +196,12 @@ def check_lesson(sheet, title, limit, unused, targets, longest_ms):
 
     sung = [p for each in excerpts for p in each]
     lesson = Lesson(sung, Fraction(sum(different), len(different)))
-    assert lesson.fits(limit), head
-    time = f"{clock(total_ms(sung))} of {clock(limit[0])}"
-    assert totals[0] == f"Singing time {time}, effort {total_effort(sung)} of {limit[1]}", head
+    assert lesson.fits(limit, rest_ms), head
+    time = f"Singing time {clock(total_ms(sung))} of {clock(limit[0])}"
+    if rest_ms:
+        rest = sum(total_effort(each) * rest_ms for each in excerpts)
+        time = f"Time {clock(total_ms(sung) + rest)} of {clock(limit[0])} with {clock(rest)} of rest"
+    assert totals[0] == f"{time}, effort {total_effort(sung)} of {limit[1]}", head
     assert totals[1] == f"Targets: {tally(sung, targets)}", head
     average = re.fullmatch(r"Different targets per excerpt: (\d+\.\d)", totals[2])[1]
     assert abs(Fraction(average) - lesson.crowding) <= Fraction(1, 20), head
@@ -211,10 +218,10 @@ def dips(crowding):
     return sung != sorted(sung)
 
 
-def check_order(lessons, limits):
+def check_order(lessons, limits, rest_ms):
     """No other order that fits the limits brings an easier lesson earlier, or avoids a dip."""
     crowding = [lesson.crowding for lesson in lessons]
-    fits = [[lesson.fits(limit) for limit in limits] for lesson in lessons]
+    fits = [[lesson.fits(limit, rest_ms) for limit in limits] for lesson in lessons]
     others = {
         tuple(crowding[at] for at in order)
         for order in permutations(range(len(lessons)))
@@ -224,13 +231,13 @@ def check_order(lessons, limits):
     assert not dips(crowding) or all(map(dips, others)), crowding
 
 
-def supply(phrases, limits):
+def supply(phrases, limits, rest_ms):
     """The most lessons that can each have one of these phrases to itself."""
     lesson_of = {}
 
     def place(lesson, tried):
         for p in phrases:
-            if p.row not in tried and Lesson([p], 0).fits(limits[lesson]):
+            if p.row not in tried and Lesson([p], 0).fits(limits[lesson], rest_ms):
                 tried.add(p.row)
                 if p.row not in lesson_of or place(lesson_of[p.row], tried):
                     lesson_of[p.row] = lesson
@@ -249,10 +256,10 @@ def hint(target, role):
     return f" Its letters are in row {rows[0]}, but not as these whole symbols." if rows else ""
 
 
-def reason(target, asked, given, role, limits):
+def reason(target, asked, given, role, limits, rest_ms):
     having = [p for p in role if spans(p, target)]
     phrases = counted(len(having), "phrase")
-    alone = min(supply(having, limits), asked)
+    alone = min(supply(having, limits, rest_ms), asked)
     if not having:
         return "The role never has it." + hint(target, role)
     if given == len(having):
@@ -271,7 +278,7 @@ def teaching(lessons, target):
     return len(numbers), str(sum(times)), " ".join(numbers) or "none"
 
 
-def check_report(summary, short_list, lessons, role, targets, limits):
+def check_report(summary, short_list, lessons, role, targets, limits, rest_ms):
     """Returns the short targets, with the lessons that each was given."""
     rows, short = [], {}
     for target, asked in targets.items():
@@ -291,7 +298,7 @@ def check_report(summary, short_list, lessons, role, targets, limits):
 
     lines = [
         f"{target} is in {given} of {counted(targets[target], 'lesson')}. "
-        + reason(target, targets[target], given, role, limits)
+        + reason(target, targets[target], given, role, limits, rest_ms)
         for target, given in short.items()
     ]
     listing, _, verdict = short_list.rstrip("\n").partition("\n\n")
@@ -300,7 +307,7 @@ def check_report(summary, short_list, lessons, role, targets, limits):
     return short
 
 
-def check_course(role, targets, limits, longest_ms=None):
+def check_course(role, targets, limits, longest_ms=None, rest_ms=0):
     """Each limit is (milliseconds, effort). Returns the short targets, and the lessons."""
     write_files(role, targets)
     listed = limits[:1] if len(set(limits)) == 1 else limits
@@ -309,6 +316,8 @@ def check_course(role, targets, limits, longest_ms=None):
     command += ["--effort", ",".join(str(effort) for _, effort in listed)]
     if longest_ms:
         command += ["--longest", str(longest_ms / 1000)]
+    if rest_ms:
+        command += ["--rest", str(rest_ms / 1000)]
     printed = subprocess.run(command, check=True, capture_output=True, encoding="utf-8").stdout
     *sheets, summary, short_list = printed.split("\n\n\n")
     assert len(sheets) == len(limits)
@@ -316,15 +325,16 @@ def check_course(role, targets, limits, longest_ms=None):
     unused, lessons = {p.row: p for p in role}, []
     for at, (sheet, limit) in enumerate(zip(sheets, limits)):
         title = f"Lesson {at + 1} of {len(limits)}"
-        lessons.append(check_lesson(sheet, title, limit, unused, targets, longest_ms or 30_000))
+        lesson = check_lesson(sheet, title, limit, unused, targets, longest_ms or 30_000, rest_ms)
+        lessons.append(lesson)
 
     for lesson, limit in zip(lessons, limits):
         if not lesson.phrases:
-            left = [p for p in unused.values() if Lesson([p], 0).fits(limit)]
+            left = [p for p in unused.values() if Lesson([p], 0).fits(limit, rest_ms)]
             assert not tally(left, targets), "a lesson is empty, but a passage fits it"
 
-    fillable = supply([p for p in role if tally([p], targets)], limits)
+    fillable = supply([p for p in role if tally([p], targets)], limits, rest_ms)
     assert sum(bool(lesson.phrases) for lesson in lessons) == fillable, "a lesson needn't be empty"
 
-    check_order(lessons, limits)
-    return check_report(summary, short_list, lessons, role, targets, limits), lessons
+    check_order(lessons, limits, rest_ms)
+    return check_report(summary, short_list, lessons, role, targets, limits, rest_ms), lessons

@@ -1,7 +1,8 @@
 #!/usr/bin/env python3
 """Checks the sheets for many short roles, with all that a coach may write in one: fractions of
 seconds, marks, blank rows, scenes that come back, overlapping sequences and unequal limits. Each is
-then typed another way, which has to give the same course. Half of them have places and groups."""
+then typed another way, which has to give the same course. Half of them have places and groups,
+and a third are planned once more with rests."""
 import random
 from dataclasses import replace
 
@@ -95,5 +96,7 @@ for seed in range(3000):
     try:
         expected = outcome(role, targets, limits, longest_ms)
         assert outcome(typed_role, typed_targets, limits, longest_ms) == expected
+        if seed % 3 == 0:
+            check_course(role, targets, limits, longest_ms, rng.choice([1, 500, 750, 1500, 12_125]))
     except AssertionError as error:
         raise AssertionError(f"with seed {seed}") from error

@@ -55,6 +55,9 @@ placed = {Target((member,)): 3 for member in members[::5]}
 groups = {Target(tuple(members[at : at + 12]), f"group {at}"): 6 for at in range(0, 144, 12)}
 check_course(role, placed | groups, limits, longest_ms=12_500)
 
+# And with rests, which take about as long as the singing.
+check_course(role, placed | groups, limits, longest_ms=12_500, rest_ms=2125)
+
 # Sheets that can't be written are reported. Here standard output is only open for reading.
 with open("role.csv") as unwritable:
     command = [os.environ["PROGRAM"], "role.csv", "targets.csv", "--minutes", "2", "--effort", "99"]
