@@ -6,9 +6,10 @@ import ./draft { Draft, Excerpt, is_passage, times_set }
 pub type Course { pub readonly brief: read Brief, pub readonly lessons: List<List<Excerpt>> }
   claim @lessons.size == @brief.limits.size
 
-  // No lesson exceeds its minutes or its effort limit.
+  // No lesson exceeds its minutes, with every excerpt's full rest, or its effort limit.
   claim every at, lesson in @lessons {
-    lesson.sum(excerpt => excerpt.load.ms) <= @brief.limits[at].ms
+    lesson.sum(excerpt => excerpt.load.ms + excerpt.load.effort * @brief.rest_ms)
+        <= @brief.limits[at].ms
       and lesson.sum(excerpt => excerpt.load.effort) <= @brief.limits[at].effort
   }
 

@@ -188,8 +188,9 @@ pub fn Draft.excerpts(self, lesson: Size) -> List<Excerpt> {
     excerpt.end == excerpt.first + 1 or excerpt.load.ms <= @brief.longest_ms
   }
 
-  // The lesson is within its limits.
-  claim result.sum(excerpt => excerpt.load.ms) <= @brief.limits[lesson].ms
+  // The lesson is within its limits, with its rests.
+  claim result.sum(excerpt => excerpt.load.ms + excerpt.load.effort * @brief.rest_ms)
+    <= @brief.limits[lesson].ms
   claim result.sum(excerpt => excerpt.load.effort) <= @brief.limits[lesson].effort
 
   // Each of the lesson's phrases is in one excerpt, and no other phrase is in any.
@@ -199,7 +200,8 @@ pub fn Draft.excerpts(self, lesson: Size) -> List<Excerpt> {
 
   var excerpts = List<Excerpt>()
   for at, slot in @slots {
-    invariant excerpts.sum(excerpt => excerpt.load.ms) == ms_in(@slots[..at], lesson)
+    invariant excerpts.sum(excerpt => excerpt.load.ms + excerpt.load.effort * @brief.rest_ms)
+      == ms_in(@slots[..at], lesson) + effort_in(@slots[..at], lesson) * @brief.rest_ms
     invariant excerpts.sum(excerpt => excerpt.load.effort) == effort_in(@slots[..at], lesson)
     invariant every excerpt in excerpts { excerpt.first < excerpt.end <= at }
     invariant every phrase in 0..@slots.size {

@@ -23,6 +23,8 @@ pub fn Load.with_rest(self, rest_ms: Amount) -> Load {
 
 // Whether there's room for this singing and its rest. A rest too long for an Int fits nowhere.
 pub fn Load.fits(self, room: Load, rest_ms: Amount) -> Bool {
+  claim result == (@ms + @effort * rest_ms <= room.ms and @effort <= room.effort)
+
   @is_within(room) and @effort.checked_mul(rest_ms) is some(rest) and rest <= room.ms - @ms
 }
 

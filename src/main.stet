@@ -92,6 +92,14 @@ fn read_brief(options: Options) -> Brief {
     }
   }
 
+  // There are rests exactly when they're asked for, and they're of the seconds that were given.
+  claim if succeeds {
+    match options.rest {
+      some(seconds) => load.read_seconds(seconds) == result.rest_ms and result.rest_ms > 0
+      none => result.rest_ms == 0
+    }
+  }
+
   // The phrases and the targets are all that was read from the two files.
   claim if succeeds {
     any role.read(text) returned phrases {

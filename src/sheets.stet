@@ -56,6 +56,15 @@ fn lesson_sheet(course: Course, lesson: Size) -> Text {
 }
 
 fn time_line(excerpts: [Excerpt], limit: Load, rest_ms: Amount) -> Text {
+  // The time is exactly the excerpts and their rests added up.
+  spec total = excerpts.sum(excerpt => excerpt.load.ms + excerpt.load.effort * rest_ms)
+  spec rests = excerpts.sum(excerpt => excerpt.load.effort * rest_ms)
+  claim if rest_ms == 0 {
+    result.starts_with("Singing time {clock(total)} of {clock(limit.ms)},")
+  } else {
+    result.starts_with("Time {clock(total)} of {clock(limit.ms)} with {clock(rests)} of rest,")
+  }
+
   singing = excerpts.sum(excerpt => excerpt.load.ms)
   effort = excerpts.sum(excerpt => excerpt.load.effort)
   rest = effort * rest_ms
@@ -69,6 +78,9 @@ fn time_line(excerpts: [Excerpt], limit: Load, rest_ms: Amount) -> Text {
 }
 
 fn rest_line(excerpt: Excerpt, rest_ms: Amount) -> Text {
+  claim result.is_empty() == (excerpt.load.effort == 0 or rest_ms == 0)
+  claim result.is_empty() or result == "   Rest {clock(excerpt.load.effort * rest_ms)}\n"
+
   rest = excerpt.load.effort * rest_ms
   if rest == 0 { "" } else { "   Rest {clock(rest)}\n" }
 }
