@@ -28,7 +28,17 @@ fn clock(ms: Amount) -> Text {
   "{whole}.{(ms % 1000).zero_pad(3)}".without_trailing_zeros()
 }
 
+spec fn numbered(at: Int, text: [u8]) -> [u8] { "\n".bytes + signed_decimal(at + 1) + ". " + text }
+
 fn lesson_sheet(course: Course, lesson: Size) -> Text {
+  // A sheet has its lesson's time, and the whole text of every excerpt, which ends with its rest.
+  spec sung = course.lessons[lesson]
+  claim sung.is_empty()
+    or result.contains(time_line(sung, course.brief.limits[lesson], course.brief.rest_ms))
+  claim result.bytes.ends_with(
+    range_list(0, sung.size).flat_map(at => numbered(at, excerpt_text(course.brief, sung[at])))
+  )
+
   brief = course.brief
   excerpts = course.lessons[lesson]
   var sheet = heading("Lesson {lesson + 1} of {course.lessons.size}")
@@ -39,17 +49,14 @@ fn lesson_sheet(course: Course, lesson: Size) -> Text {
   sheet.add(time_line(excerpts, brief.limits[lesson], brief.rest_ms))
   sheet.add("Targets: {tally(brief, excerpts)}\n")
   sheet.add("Different targets per excerpt: {crowding.of(brief, excerpts).0.to_fixed(1)}\n")
+  spec head = sheet
   for at, excerpt in excerpts {
-    phrases = brief.phrases[excerpt.first..excerpt.end]
-    sheet.add("\n{at + 1}. {place(phrases)}\n")
-    sheet.add("   {clock(excerpt.load.ms)}, effort {excerpt.load.effort}. ")
-    sheet.add("Targets: {tally(brief, [excerpt])}\n")
-    for phrase in phrases {
-      if not phrase.words.is_empty() { sheet.add("     {phrase.words}\n") }
-      sheet.add("       {marked(brief, phrase)}\n")
-    }
+    invariant sheet
+      == head.bytes
+        + range_list(0, at).flat_map(done => numbered(done, excerpt_text(brief, excerpts[done])))
 
-    sheet.add(rest_line(excerpt, brief.rest_ms))
+    sheet.add("\n{at + 1}. ")
+    sheet.add(excerpt_text(brief, excerpt))
   }
 
   sheet
@@ -77,12 +84,31 @@ fn time_line(excerpts: [Excerpt], limit: Load, rest_ms: Amount) -> Text {
   "{time}, effort {effort} of {limit.effort}\n"
 }
 
-fn rest_line(excerpt: Excerpt, rest_ms: Amount) -> Text {
-  claim result.is_empty() == (excerpt.load.effort == 0 or rest_ms == 0)
-  claim result.is_empty() or result == "   Rest {clock(excerpt.load.effort * rest_ms)}\n"
+fn excerpt_text(brief: Brief, excerpt: Excerpt) -> Text {
+  // The last transcription is followed by the excerpt's full rest, or by nothing if it has none.
+  spec last = brief.phrases[excerpt.end - 1]
+  claim if excerpt.load.effort == 0 or brief.rest_ms == 0 {
+    result.ends_with("{marked(brief, last)}\n")
+  } else {
+    result.ends_with(
+      "{marked(brief, last)}\n   Rest {clock(excerpt.load.effort * brief.rest_ms)}\n"
+    )
+  }
 
-  rest = excerpt.load.effort * rest_ms
-  if rest == 0 { "" } else { "   Rest {clock(rest)}\n" }
+  phrases = brief.phrases[excerpt.first..excerpt.end]
+  var text = "{place(phrases)}\n"
+  text.add("   {clock(excerpt.load.ms)}, effort {excerpt.load.effort}. ")
+  text.add("Targets: {tally(brief, [excerpt])}\n")
+  for at, phrase in phrases {
+    invariant at == 0 or text.ends_with("{marked(brief, phrases[at - 1])}\n")
+
+    if not phrase.words.is_empty() { text.add("     {phrase.words}\n") }
+    text.add("       {marked(brief, phrase)}\n")
+  }
+
+  rest = excerpt.load.effort * brief.rest_ms
+  if rest > 0 { text.add("   Rest {clock(rest)}\n") }
+  text
 }
 
 fn place(phrases: [Phrase]) -> Text {
