@@ -27,10 +27,11 @@ six sheets, of which this is the top of the first and the end of the report:
 
 | Option | Meaning |
 |-|-|
-| `--minutes 2.5` | The most singing time in a lesson, with each excerpt sung once. Required. |
+| `--minutes 2.5` | The most time in a lesson: each excerpt sung once, and any rests. Required. |
 | `--effort 40` | The most that a lesson's effort ratings may add up to. Required. |
 | `--lessons 6` | How many lessons there are, from 1 to 1,000. Six by default. |
 | `--longest 30` | The most seconds that phrases are joined up to. A longer phrase can still stand alone. |
+| `--rest 1.5` | The seconds of [rest](#rests) after an excerpt, for each point of its effort. None by default. |
 
 To give each lesson its own limit, list them: `--minutes 0.5,0.5,0.5,1,1,1`. The exit code is 0 when
 the sheets are printed, even if a target is short, 2 for a mistake in the options or files, and 3 if
@@ -129,13 +130,34 @@ symbols, or else its letters. These are refused, with the target's row:
 - a group whose first row has no number of lessons, or whose rows disagree
 - the same symbols and place twice in one group, or twice outside groups
 
+## Rests
+With `--rest 1.5`, an excerpt of effort 4 is followed by 6 seconds of rest. The option has one value
+for the whole course, above 0 and with at most three decimals.
+
+    tmp/main example/tamino.csv example/targets.csv --minutes 2 --effort 50 --rest 1.5
+
+The first sheet then has these lines, where 1:26.5 is the singing and the rest together:
+
+    Time 1:26.5 of 2:00 with 0:42 of rest, effort 28 of 50
+    …
+    1. No. 3 Aria (row 9)
+       0:08, effort 4. Targets: [øː] ×1
+         Dies Bildnis ist bezaubernd schön,
+           d iː s / ˈb ɪ l t n ɪ s / ɪ s t / b ə ˈt͡s aʊ b ɐ n t / ʃ [øː] n
+       Rest 0:06
+
+Every rest counts toward `--minutes`, even a lesson's last, so less singing may fit, and a target
+may fall short. A rest costs no effort, and an excerpt of effort 0 has none. An excerpt's own time
+is its singing alone, and so is the time that `--longest` and density go by.
+
 ## How it chooses
 1. It gets each target into its lessons, and uses no phrase twice. If they can't all be met, it
    tries to give every target one lesson, then to meet as many requests in full as it can, and then
    to give the rest as many lessons as it can. This search is bounded, and the report says if it
    stopped while a better plan might still exist.
-2. It fills the room that's left with the passages that give most practice for their time and
-   effort. It looks for lone targets for the first lesson, and many together for the last.
+2. It fills the room that's left with the passages that give most practice for their effort and
+   their time, with any rest. It looks for lone targets for the first lesson, and many together for
+   the last.
 3. It orders each lesson's excerpts by how many different targets they have, and the lessons by
    their average. If the limits differ, each lesson is the least crowded one that can stand there
    with all of them still fitting, so the average dips only if no order of these lessons avoids it.
@@ -145,8 +167,12 @@ symbols, or else its letters. These are refused, with the target's row:
 Proved, for every run that prints its sheets, where a group is one target:
 - What's printed is the sheets of a course for the role, the targets and the options that were read.
   Each lesson has the limits that the options give it, and each phrase has its own row's values.
-- No lesson exceeds its minutes or its effort limit. This rests on a check that's made each time a
-  phrase is added to a lesson.
+- No lesson exceeds its minutes, with all its rests, or its effort limit. This relies on a check
+  that's made each time a phrase is added to a lesson.
+- Every excerpt's last transcription is followed by its full rest, which is its effort times the
+  seconds of `--rest`. There's no such line for an effort of 0, or without the option.
+- A sheet's time is exactly its excerpts and their rests added up, and the rest that's named beside
+  it is the sum of theirs. Writing a time as minutes and seconds is only tested.
 - Every excerpt is whole phrases from consecutive rows of one scene, and no phrase is set twice.
   Only a phrase that stands alone is longer than `--longest`.
 - A target is found wherever its whole symbols stand in a row in a phrase, in its place, once, and
@@ -168,7 +194,8 @@ Proved, for every run that prints its sheets, where a group is one target:
 - The running counts by which the search judges a plan always agree with the plan's phrases.
 
 The proofs take as given where the text is split into rows, cells, numbers and symbols. They end at
-the course, the short list, and the text of each tally, summary row, marked transcription and reason.
+the course, the short list, and the text of each time line, rest, tally, summary row, marked
+transcription and reason.
 
 Only tested:
 - That splitting, which includes numbering the rows and turning minutes into milliseconds, and
@@ -181,11 +208,12 @@ Only tested:
 - Putting the pieces in the right places on the page, and writing the times, totals, averages and
   lesson numbers. Two scripts check the sheets against the input, for 3,000 short roles and for one
   of 3,000 phrases, which takes a few seconds at most to plan. A role of that size can take 20 to 50
-  seconds with excerpts of an hour, or with targets that ask for hundreds of lessons.
+  seconds with excerpts of an hour, or with targets that ask for hundreds of lessons. The long role
+  and 1,000 of the short ones are checked with rests too.
 - That the search finds the best coverage, and is right when it says that none is better. It's
   compared with trying every plan, for up to twelve phrases in six lessons, with sounds and
-  sequences as targets.
+  sequences as targets, with and without rests.
 - The order of the lessons, which is compared with trying every order of up to six, with equal and
-  unequal limits. Breaking ties by density is only tested too.
+  unequal limits, with and without rests. Breaking ties by density is only tested too.
 - The other reasons for short targets, that no plan leaves fewer lessons empty, and the choice of
   rich passages.
