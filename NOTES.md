@@ -51,6 +51,7 @@ None.
 - A quoted cell may have line breaks, but one that looks like the end of its row and the start of
   another is refused. Typed quotation marks and ditto marks would otherwise hide rows.
 - Seconds and minutes are above 0, with a decimal point and at most three decimals.
+- An option that's given twice takes its last value, and that includes `--rest`.
 - A target that asks for more lessons than there are is reported short, and isn't refused.
 - An excerpt begins and ends on a phrase with a target, but may bridge one that has none.
 - Among excerpts or lessons with equally many different targets, the denser goes later.

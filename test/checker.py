@@ -200,7 +200,8 @@ def check_lesson(sheet, title, limit, unused, targets, longest_ms, rest_ms):
     time = f"Singing time {clock(total_ms(sung))} of {clock(limit[0])}"
     if rest_ms:
         rest = sum(total_effort(each) * rest_ms for each in excerpts)
-        time = f"Time {clock(total_ms(sung) + rest)} of {clock(limit[0])} with {clock(rest)} of rest"
+        total = total_ms(sung) + rest
+        time = f"Time {clock(total)} of {clock(limit[0])} with {clock(rest)} of rest"
     assert totals[0] == f"{time}, effort {total_effort(sung)} of {limit[1]}", head
     assert totals[1] == f"Targets: {tally(sung, targets)}", head
     average = re.fullmatch(r"Different targets per excerpt: (\d+\.\d)", totals[2])[1]
