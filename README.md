@@ -164,52 +164,55 @@ is its singing alone, and so is the time that `--longest` and density go by.
    Empty lessons go last, except where the least crowded lesson that's left has to wait for room.
 
 ## What's proved, and what's tested
+The proofs begin once the input is split into rows, cells, numbers and symbols. They cover the
+lessons that are chosen, and the pieces of text named below. Reading the input, and putting those
+pieces together on the page, are only tested.
+
 Proved, for every run that prints its sheets, where a group is one target:
-- What's printed is the sheets of a course for the role, the targets and the options that were read.
-  Each lesson has the limits that the options give it, and each phrase has its own row's values.
-- No lesson exceeds its minutes, with all its rests, or its effort limit. This relies on a check
-  that's made each time a phrase is added to a lesson.
+- The sheets are made from the role, the targets and the options that were read. Each lesson has the
+  limits that the options give it, and each phrase has its own row's values.
+- No lesson exceeds its minutes, with all its rests, or its effort limit. This is checked each time
+  a phrase is added to a lesson, and the program would stop sooner than overfill one.
 - Every excerpt's last transcription is followed by its full rest, which is its effort times the
   seconds of `--rest`. There's no such line for an effort of 0, or without the option.
-- A sheet's time is exactly its excerpts and their rests added up, and the rest that's named beside
-  it is the sum of theirs. Writing a time as minutes and seconds is only tested.
-- Every excerpt is whole phrases from consecutive rows of one scene, and no phrase is set twice.
+- A sheet's time is exactly its excerpts and their rests added up. The rest that's shown beside it
+  is those rests added up.
+- Every excerpt is whole phrases from consecutive rows of one scene, and no phrase is used twice.
   Only a phrase that stands alone is longer than `--longest`.
-- A target is found wherever its whole symbols stand in a row in a phrase, in its place, once, and
-  nowhere else. Words end just where it says above, and every occurrence is in some place.
+- A target is found once wherever its whole symbols stand in a row in a phrase, in the place that
+  you asked for, and nowhere else. Words end as [Places and groups](#places-and-groups) says, and
+  every occurrence is initial, medial, final or across.
 - A group is found wherever any member is, and nowhere else. Each stretch of symbols counts once,
   however many members match it.
-- A tally lists just the targets that its excerpts have, with the true ×N. In the summary, "Asked",
-  "Given" and "Times sung" are the true numbers. A member's row has its own "Given" and
+- A "Targets:" list has just the targets that are in its excerpts, with the true ×N. In the summary,
+  "Asked", "Given" and "Times sung" are the true numbers. A member's row has its own "Given" and
   "Times sung".
 - A marked transcription has brackets around every symbol of a target's occurrence, and around no
-  other symbol. Apart from those, it's the text of its cell, with single spaces and composed accents.
+  other symbol. Apart from those, it's the text of its cell, once its spaces and accents are tidied.
 - Each symbol that's printed, in a transcription or a target, is a spelling of the one that was
-  matched. Which spellings are the same is only tested.
-- A target is on the short list exactly when it's in fewer lessons than requested, and the list has
-  the true number.
+  matched, as `g` is of `ɡ`. Which spellings are the same is only tested.
+- A target is found short exactly when it's in fewer lessons than requested, and its number of
+  lessons is true.
 - The reason is "The role never has it" exactly when no phrase has the target. Otherwise, if it has
   as many lessons as the role has phrases with it, the reason is "in only N phrases", and N is true.
 - A lesson's excerpts go from few different targets to many.
-- The running counts by which the search judges a plan always agree with the plan's phrases.
-
-The proofs take as given where the text is split into rows, cells, numbers and symbols. They end at
-the course, the short list, and the text of each time line, rest, tally, summary row, marked
-transcription and reason.
+- While it compares plans, the search never miscounts the lessons that have a target.
 
 Only tested:
-- That splitting, which includes numbering the rows and turning minutes into milliseconds, and
-  making the list of targets from its rows, with their places, groups and refusals. Drawn tables
-  check that stray quotation marks lose no row, and that other columns change nothing.
+- Reading the input. That includes numbering the rows, tidying spaces and accents, reading minutes
+  and seconds, and making the list of targets, with their places, groups and refusals. Random tables
+  check that other columns change nothing, and that stray quotation marks lose no row, but each of
+  their rows has a number. Ditto marks (`"`) in a group's rows that leave `lessons` empty can lose a
+  member without warning, as [REVIEWS.md](REVIEWS.md) shows.
 - That typing `g`, `:`, apostrophes or punctuation changes no count, passage or shortfall. A
-  script retypes 3,000 drawn roles, half of them with places and groups. It also checks the hints
+  script retypes 3,000 random roles, half of them with places and groups. It also checks the hints
   that a target's symbols or letters are in some row.
 - That a length mark which is parted from its sound is refused.
-- Putting the pieces in the right places on the page, and writing the times, totals, averages and
-  lesson numbers. Two scripts check the sheets against the input, for 3,000 short roles and for one
-  of 3,000 phrases, which takes a few seconds at most to plan. A role of that size can take 20 to 50
-  seconds with excerpts of an hour, or with targets that ask for hundreds of lessons. The long role
-  and 1,000 of the short ones are checked with rests too.
+- Putting the page together, so that every lesson, phrase and short target is printed where it
+  belongs. That includes writing a time as minutes and seconds, and the figures for an excerpt's
+  rows and own time, for effort, for averages and for "In lessons". Two scripts check the sheets
+  against the input, for 3,000 short roles and for one of 3,000 phrases. The long role and 1,000 of
+  the short ones are checked with rests too.
 - That the search finds the best coverage, and is right when it says that none is better. It's
   compared with trying every plan, for up to twelve phrases in six lessons, with sounds and
   sequences as targets, with and without rests.
@@ -217,3 +220,6 @@ Only tested:
   unequal limits, with and without rests. Breaking ties by density is only tested too.
 - The other reasons for short targets, that no plan leaves fewer lessons empty, and the choice of
   rich passages.
+
+A role of 3,000 phrases usually takes a few seconds to plan. It can take a minute or more with
+excerpts of an hour, or with targets that ask for hundreds of lessons.
