@@ -669,3 +669,51 @@ test "a phrase is left out if its rest is too long to count" with scenarios {
     expect run.stdout.contains("1 of 2 lessons. The role has it in 3 phrases, but no more can fit")
   })
 }
+
+const one_lesson = "--lessons 1 --minutes 1 --effort 20"
+const ich_once = "target,lessons\nç,1\n"
+
+const joins_rows =
+  "a quotation mark joins this row to the ones below it. If it's a real cell, put it on one line"
+
+test "ditto marks don't lose a member of a group" with scenarios {
+  phrases = "scene,seconds,effort,sounds\nA,4,3,ʃ t a r k / ɪ s t / n ɪ ç t\n"
+  wanted = """
+    group,target,place,lessons,note
+    final stops,p,final,1,release it
+    final stops,k,final,,"
+    final stops,t,final,,"
+
+    """
+
+  with_tool(() => {
+    expect run_on_with(phrases, wanted, one_lesson) == refusal("targets.csv: row 3: {joins_rows}")
+  })
+}
+
+test "ditto marks don't hide a blank row" with scenarios {
+  with_commas = """
+    scene,seconds,effort,sounds,note
+    Duet,4,3,ɪ ç,often cut
+    ,4,3,d ɪ ç,"
+    ,,,,"
+    ,4,3,m ɪ ç,
+
+    """
+
+  with_tabs = """
+    scene\tseconds\teffort\tsounds\tnote
+    Duet\t4\t3\tɪ ç\t
+    \t\t\t\tPamina sings
+    \t\t\t\t"
+    \t\t\t\t"
+    \t4\t3\tm ɪ ç\t
+
+    """
+
+  (phrases, row) = each((with_commas, 3), (with_tabs, 4))
+  with_tool(() => {
+    expect run_on_with(phrases, ich_once, one_lesson)
+      == refusal("role.csv: row {row}: {joins_rows}")
+  })
+}
