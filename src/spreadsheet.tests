@@ -38,6 +38,50 @@ test "wherever quotation marks are typed, every row is read or the table is refu
   }
 }
 
+const four_columns: List<Text> = ["a", "b", "c", "d"]
+
+// Reads these lines below the headings and above a plain row, and returns the rows' numbers.
+fn numbers_in(lines: [List<Text>], separator: Str) -> List<Int> {
+  all_lines = [four_columns] + lines + [four_columns]
+  text = all_lines.map(line => line.join(separator)).join("\n")
+  rows(text, ["a", "b", "c", "d"]).map(row => row.number)
+}
+
+test "whatever the rows hold, ditto marks in any of their cells hide none of them" {
+  separator = each(",", ";", "\t")
+  filler = each("", "Halt", "7")
+  for bits in 0..1 << 12 {
+    dittos = List.filled_by(12, cell => Int(cell)).filter(cell => (bits >> cell) % 2 == 1)
+
+    // A pair within one row is CSV's own way to write one cell, which leaves that row short.
+    if dittos.chunks(2).any(pair => pair is [open, close] and open / 4 == close / 4) { continue }
+
+    lines = List.filled_by(3, row => List.filled_by(4, column => {
+      if dittos.has(4 * row + column) { "\"" } else { copy filler }
+    }))
+
+    numbers = numbers_in(lines, separator) catch _ { continue }
+    expect numbers == if filler.is_empty() { [5] } else { [2, 3, 4, 5] }
+  }
+}
+
+test "a whole row between two quotation marks is refused, even if their own rows are short" {
+  separator = each(",", "\t")
+  whole = List<Text>.filled(4, each("", "Halt"))
+  var marked = List<List<Text>>()
+  for size in 1..=4 {
+    for at in 0..size {
+      marked.push(List.filled_by(size, column => if column == at { "\"" } else { "" }))
+    }
+  }
+
+  for above in marked {
+    for below in marked {
+      expect numbers_in([above, whole, below], separator) fails Mistake { .. }
+    }
+  }
+}
+
 test "a spreadsheet's own quotes are read, whatever words they hold" (seed: u32) {
   var rng = random.new(seed)
   words = ["", "\"Halt", "Ja, ja, ja, ja, ja\nnein, nein, nein, nein, nein", "12\n13"]
