@@ -1,7 +1,10 @@
 # Notes
 
 ## Open questions about the spec
-None.
+- Should a quoted cell be refused if only one of the two lines that it joins has all its cells? Under
+  `target,lessons,note,bar`, the short row `ç,1,"` above `x,4,",12` hides `x`, against rule 12. But
+  it has the shape of a real note, with too few separators to end its own row, and you asked for
+  those to be read. So it's read as one row.
 
 ## Rules that must always hold
 1. No lesson takes more minutes or more effort than I allowed it. Its minutes include its rests.
@@ -19,6 +22,8 @@ None.
 9. A group counts each stretch of symbols once, however many of its members match it.
 10. Every excerpt is followed by its full rest: its effort times the seconds that I gave.
 11. The time at the top of a sheet is exactly its excerpts and their rests added up.
+12. Typed quotation marks never hide a row that has all its cells: it's read, or the file is
+    refused.
 
 ## Other rules
 - No phrase comes back in a later lesson.
@@ -48,8 +53,6 @@ None.
   Unicode has one. A `g` with an accent, such as `ǧ`, is the same as `ɡ` with that accent.
 - A transcription with a square bracket or an invisible character is refused. So are the same symbols
   and place twice in one group, or twice outside groups.
-- A quoted cell may have line breaks, but one that looks like the end of its row and the start of
-  another is refused. Typed quotation marks and ditto marks would otherwise hide rows.
 - Seconds and minutes are above 0, with a decimal point and at most three decimals.
 - An option that's given twice takes its last value, and that includes `--rest`.
 - A target that asks for more lessons than there are is reported short, and isn't refused.

@@ -41,6 +41,14 @@ the output couldn't be written. A closed pipe, as with `| head`, ends it quietly
 Both are CSV in UTF-8, with headings in the first row. Commas, semicolons or tabs may separate the
 cells, and other columns are ignored.
 
+A quotation mark at the start of a cell, such as a ditto mark, runs on to the next one and would
+hide the rows between. So **a quoted cell of several lines is refused if it has enough separators to
+be the end of its own row and the start of another**, whatever those rows would hold. That takes a
+separator on its first line for each column after it, and one on its last line for each column
+before it, or else a whole row's separators on a line in between. A file can't show who put the
+quotes there, so a few real notes are refused too, such as `worst in bars` above `12, 14, 20` in the
+last of three columns. Put such a cell on one line.
+
 **The role** has a row for each phrase, in the order of the score.
 
 | Column | What it holds |
@@ -201,9 +209,8 @@ Proved, for every run that prints its sheets, where a group is one target:
 Only tested:
 - Reading the input. That includes numbering the rows, tidying spaces and accents, reading minutes
   and seconds, and making the list of targets, with their places, groups and refusals. Random tables
-  check that other columns change nothing, and that stray quotation marks lose no row, but each of
-  their rows has a number. Ditto marks (`"`) in a group's rows that leave `lessons` empty can lose a
-  member without warning, as [REVIEWS.md](REVIEWS.md) shows.
+  check that other columns change nothing. Ditto marks are tried in every set of cells of three
+  rows, with words, numbers or nothing in the others, to check that they hide no row.
 - That typing `g`, `:`, apostrophes or punctuation changes no count, passage or shortfall. A
   script retypes 3,000 random roles, half of them with places and groups. It also checks the hints
   that a target's symbols or letters are in some row.

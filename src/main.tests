@@ -717,3 +717,46 @@ test "ditto marks don't hide a blank row" with scenarios {
       == refusal("role.csv: row {row}: {joins_rows}")
   })
 }
+
+test "other cells of several lines are read" with scenarios {
+  phrases = """
+    scene,seconds,effort,words,sounds
+    A,4,3,"Ich, ich
+    nicht",ɪ ç / ɪ ç / n ɪ ç t
+    ,1,1,ja,j aː
+    ,4,3,dich,d ɪ ç
+
+    """
+
+  wanted = "target,lessons,note\nç,1,\"worst in bars\n12, 14\"\n"
+  expected = """
+    Lesson 1 of 1
+    =============
+    Singing time 0:09 of 1:00, effort 7 of 20
+    Targets: [ç] ×4
+    Different targets per excerpt: 1.0
+
+    1. A (rows 2-4)
+       0:09, effort 7. Targets: [ç] ×4
+         Ich, ich nicht
+           ɪ [ç] / ɪ [ç] / n ɪ [ç] t
+         ja
+           j aː
+         dich
+           d ɪ [ç]
+
+
+    Summary
+    =======
+    Target  Asked  Given  Times sung  In lessons
+    [ç]         1      1           4  1
+
+
+    Every target is in as many lessons as requested.
+
+    """
+
+  with_tool(() => {
+    expect run_on_with(phrases, wanted, one_lesson) == CommandResult { stdout: expected }
+  })
+}

@@ -44,7 +44,9 @@ test "a mistake says where it is" {
 
 test "a quotation that runs over two phrases doesn't make them one" {
   text = "scene\tseconds\teffort\twords\tsounds\nA\t1\t1\t\"Halt\th a l t\n\t50\t9\tein\"\taɪ n\n"
-  expect mistake_in(text) == "row 2: a quotation mark joins this row to the ones below it"
+  expect mistake_in(text)
+    == "row 2: a quotation mark joins this row to the ones below it. "
+      + "If it's a real cell, put it on one line"
 }
 
 test "two columns of notes may have the same heading" {

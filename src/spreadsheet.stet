@@ -11,6 +11,9 @@ pub type Row { pub readonly number: Int, cells: Map<Text, Text> }
 
 const separators: List<csv.Separator> = [',', ';', '\t', '|']
 
+const joins_rows =
+  "a quotation mark joins this row to the ones below it. If it's a real cell, put it on one line"
+
 // Returns the rows that have something in these columns, and ignores any others. Headings may be in
 // any case and any order.
 pub fn rows(text: Str, required: [Str], optional: [Str] = []) -> List<Row> {
@@ -23,7 +26,7 @@ fn parse(text: Str, required: [Str], optional: [Str]) -> List<Row> {
   separator = find_separator(text, required)
   var reader = csv.reader(text, separator)
   headings = read_headings(edit reader, separator)
-  check_quotes(reader.row, reader.row_number, separator)
+  check_quotes(reader, separator, headings.size)
   if required.first_where(column => not headings.has(column)) is some(column) {
     fail Mistake { message: "the first row has no heading \"{column}\"" }
   }
@@ -40,9 +43,10 @@ fn parse(text: Str, required: [Str], optional: [Str]) -> List<Row> {
 
   var found = List<Row>()
   while reader.next() {
-    check_quotes(reader.row, reader.row_number, separator)
+    check_quotes(reader, separator, headings.size)
+    if reader.row.all(cell => is_blank(cell, separator)) { continue }
+
     cells = reader.row.map(cell => unicode.words(cell).join(" "))
-    if cells.all(cell => cell.is_empty()) { continue }
     if cells.size != headings.size {
       fail csv.ParseError { line: reader.line, kind: :wrong_cell_count }
     }
@@ -76,24 +80,26 @@ fn find_separator(text: Str, required: [Str]) -> csv.Separator {
   best
 }
 
-// To CSV, a typed quotation mark that starts a cell runs on to the next one in its column, rows and
-// all. Such a cell is told from words with a line break by its shape: it has the rest of its own
-// row, the start of a later one, and a number by itself, as every row has.
-fn check_quotes(cells: [Text], row_number: Int, separator: csv.Separator) {
-  for at, cell in cells {
-    first_line = cell.cut('\n').0
-    last_line = cell.cut_last('\n').1 else continue
-    if first_line.split(separator).count() >= cells.size - at
-        and last_line.split(separator).count() > at
-        and cell.lines().any(line => line.split(separator).any(part => is_number(part))) {
-      fail Mistake {
-        message: "row {row_number}: a quotation mark joins this row to the ones below it",
-      }
+// To CSV, a typed quotation mark that starts a cell runs on to the next one, rows and all.
+fn check_quotes(reader: csv.Reader, separator: csv.Separator, columns: Size) {
+  for at, cell in reader.row {
+    if not cell.has('\n') { continue }
+
+    // How many cells each of its lines would have as a row, with those before it and after it.
+    var sizes = cell.split('\n').map(line => Int(line.split(separator).count()))
+    last = sizes.size - 1
+    sizes[0] += at
+    sizes[last] += reader.row.size - at - 1
+    if min(sizes[0], sizes[last]) >= columns or sizes[1..last].any(size => size >= columns) {
+      fail Mistake { message: "row {reader.row_number}: {joins_rows}" }
     }
   }
 }
 
-fn is_number(text: Str) -> Bool { text.trim().to_float() is not none }
+// Tabs count as spaces, but with a line break they may be blank rows that quotes have joined.
+fn is_blank(cell: Str, separator: csv.Separator) -> Bool {
+  unicode.trim(cell).is_empty() and not (cell.has(separator) and cell.has('\n'))
+}
 
 pub fn Row.mistake(self, problem: Str) -> Mistake {
   Mistake { message: "row {@number}: {problem}" }

@@ -82,13 +82,39 @@ test "a whole row between two quotation marks is refused, even if their own rows
   }
 }
 
-test "a spreadsheet's own quotes are read, whatever words they hold" (seed: u32) {
+test "a spreadsheet's own quotes are read, if they couldn't be rows" (seed: u32) {
   var rng = random.new(seed)
-  words = ["", "\"Halt", "Ja, ja, ja, ja, ja\nnein, nein, nein, nein, nein", "12\n13"]
+  words = ["", "\"Halt", "Ja, ja, ja, ja, ja", "Ja\nnein", "12\n13"]
   lines = draw_table(edit rng, words)
   separator = [",", ";", "\t"][rng.below(3)]
   text = lines.map(line => line.map(cell => as_saved(cell)).join(separator)).join("\r\n")
   expect counts_in(text) == List.filled_by(lines.size - 1, row => "{row + 1}")
+}
+
+// Whether a table of four columns is read, with this cell in the column `at`.
+fn is_read(cell: Str, at: Size, separator: Str) -> Bool {
+  line = List.filled_by(4, column => if column == at { as_saved(cell) } else { "x" })
+  numbers = numbers_in([line], separator) catch _ { return false }
+  numbers == [2, 3]
+}
+
+test "a real cell is only refused if it could end its own row and start another" {
+  separator = each(",", ";", "\t")
+  line_break = each("\n", "\r\n", "\nja\n", "\n\n")
+  (at, on_first, on_last) = (each(0..4), each(0..5), each(0..5))
+  cell = "{"ja{separator}".repeat(on_first)}{line_break}{"12{separator}".repeat(on_last)}"
+  expect is_read(cell, at, separator) == (on_first < 3 - at or on_last < at)
+}
+
+test "or if a line within it could be a whole row" {
+  at = each(0..4)
+  expect is_read("ja\nja, ja, ja\nja", at, ",")
+  expect not is_read("ja\nja, ja, ja, ja\nja", at, ",")
+  expect is_read("ja\nja, ja, ja, ja\nja", at, ";")
+}
+
+test "a short blank row may have quotes around tabs, or around a line break" {
+  expect numbers_in([[each("\"\t\"", "\"\n\"")]], "\t") == [3]
 }
 
 test "a column that's read can't be there twice, and a row can't be too short or too long" {
@@ -107,6 +133,10 @@ test "the separator is the one that gives the headings, though every row has mor
 
 test "quotes that join the headings to the first row don't make a heading" {
   expect counts_in("w1\t\"\tn\n\t\"\t1\nHalt\tmein Herr\t2") fails Mistake {
+    message: "row 1: {joins_rows}",
+  }
+
+  expect counts_in("w1\t\"\tn\n\"\tx\t1\nHalt\tmein Herr\t2") fails Mistake {
     message: `the first row has no heading "n"`,
   }
 }

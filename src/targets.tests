@@ -31,7 +31,8 @@ test "a target's punctuation and apostrophes are dropped, like its other marks" 
 test "ditto marks in the notes don't hide a target" {
   text = "target,lessons,note\nç,5,hard\nx,4,\"\nyː,3,\"\n"
   expect targets_of(text) fails Mistake {
-    message: "row 3: a quotation mark joins this row to the ones below it",
+    message: "row 3: a quotation mark joins this row to the ones below it. "
+      + "If it's a real cell, put it on one line",
   }
 }
 
