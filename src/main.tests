@@ -760,3 +760,36 @@ test "other cells of several lines are read" with scenarios {
     expect run_on_with(phrases, wanted, one_lesson) == CommandResult { stdout: expected }
   })
 }
+
+test "two phrases with no target part an excerpt in two" with scenarios {
+  phrases = "scene,seconds,effort,sounds\nA,4,3,ɪ ç / n ɪ ç t\n,1,1,j aː\n,1,1,n aɪ n\n,4,3,d ɪ ç\n"
+  expected = """
+    Lesson 1 of 1
+    =============
+    Singing time 0:08 of 1:00, effort 6 of 20
+    Targets: [ç] ×3
+    Different targets per excerpt: 1.0
+
+    1. A (row 5)
+       0:04, effort 3. Targets: [ç] ×1
+           d ɪ [ç]
+
+    2. A (row 2)
+       0:04, effort 3. Targets: [ç] ×2
+           ɪ [ç] / n ɪ [ç] t
+
+
+    Summary
+    =======
+    Target  Asked  Given  Times sung  In lessons
+    [ç]         1      1           3  1
+
+
+    Every target is in as many lessons as requested.
+
+    """
+
+  with_tool(() => {
+    expect run_on_with(phrases, ich_once, one_lesson) == CommandResult { stdout: expected }
+  })
+}
