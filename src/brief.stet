@@ -117,6 +117,25 @@ fn median(amounts: [Amount]) -> Amount {
   amounts.sorted()[amounts.size / 2]
 }
 
+// Whether the role has a phrase at this position, and that phrase has a target.
+spec fn has_target(brief: Brief, at: Int) -> Bool {
+  opaque
+
+  claim result == (0 <= at < brief.hits.size and brief.hits[at].size > 0)
+
+  0 <= at < brief.phrases.size
+    and any target in brief.targets { is_sung_in(brief.phrases[at], target) }
+}
+
+pub spec fn leads_to_target(brief: Brief, at: Int) -> Bool {
+  has_target(brief, at) or has_target(brief, at + 1)
+}
+
+// Each phrase from `first` up to `end` has a target, or the next one does.
+pub spec fn is_unpadded(brief: Brief, first: Int, end: Int) -> Bool {
+  every at in first..end { leads_to_target(brief, at) }
+}
+
 pub fn Brief.fits(self, phrase: Size, room: Load) -> Bool {
   @phrases[phrase].load.fits(room, @rest_ms)
 }

@@ -1,5 +1,5 @@
 // The finished lessons. Only a Course is ever printed, so its claims hold of every sheet.
-import ./brief { Brief }
+import ./brief { Brief, is_unpadded }
 import ./crowding
 import ./draft { Draft, Excerpt, is_passage, times_set }
 
@@ -23,6 +23,11 @@ pub type Course { pub readonly brief: read Brief, pub readonly lessons: List<Lis
     every excerpt in lesson {
       excerpt.end == excerpt.first + 1 or excerpt.load.ms <= @brief.longest_ms
     }
+  }
+
+  // No excerpt has two phrases in a row without a target.
+  claim every lesson in @lessons {
+    every excerpt in lesson { is_unpadded(@brief, excerpt.first, excerpt.end) }
   }
 
   // No phrase is set twice, in one lesson or in two.

@@ -1,6 +1,6 @@
 // A plan in the making, which says which lesson each phrase is in. The searches can only change it
-// by `add` and `remove`, so none of them can overfill a lesson or set a phrase twice.
-import ./brief { Brief, times_sung_in }
+// by `add` and `remove`, so none of them can overfill a lesson, pad it or set a phrase twice.
+import ./brief { Brief, is_unpadded, leads_to_target, times_sung_in }
 import ./load { Load }
 import ./role { Phrase }
 import ./targets { Target }
@@ -60,6 +60,9 @@ pub type Draft {
     if slot.lesson is some(lesson) { lesson < @room.size }
   }
 
+  // No lesson has two neighboring phrases without a target.
+  claim every at, slot in @slots { slot.lesson is none or leads_to_target(@brief, at) }
+
   // A lesson's phrases, their rests and its room, which is never negative, add up to its limit.
   claim every lesson, room in @room {
     ms_in(@slots, lesson) + effort_in(@slots, lesson) * @brief.rest_ms + room.ms
@@ -97,6 +100,7 @@ pub fn Draft.can_add(self, phrase: Size, lesson: Size) -> Bool {
 
 pub fn Draft.add(edit self, phrase: Size, lesson: Size) {
   require @can_add(phrase, lesson)
+  proved require leads_to_target(@brief, phrase)
 
   for i, hit in @brief.hits[phrase] {
     invariant every other, counts in @counts {
@@ -153,6 +157,8 @@ pub fn Draft.remove(edit self, phrase: Size) {
 }
 
 pub fn Draft.phrases_in(self, lesson: Size) -> List<Size> {
+  claim every phrase in result { leads_to_target(@brief, phrase) }
+
   var phrases = List<Size>()
   for phrase, slot in @slots {
     if slot.lesson == lesson { phrases.push(phrase) }
@@ -187,6 +193,8 @@ pub fn Draft.excerpts(self, lesson: Size) -> List<Excerpt> {
   claim every excerpt in result {
     excerpt.end == excerpt.first + 1 or excerpt.load.ms <= @brief.longest_ms
   }
+
+  claim every excerpt in result { is_unpadded(@brief, excerpt.first, excerpt.end) }
 
   // The lesson is within its limits, with its rests.
   claim result.sum(excerpt => excerpt.load.ms + excerpt.load.effort * @brief.rest_ms)

@@ -1,6 +1,6 @@
 // Fills the room that's left in each lesson with the passages that would do most for it.
 import ./appeal { Addition }
-import ./brief { Hit }
+import ./brief { Hit, is_unpadded }
 import ./draft { Draft }
 import ./load { Load }
 
@@ -62,6 +62,8 @@ fn free_sources(draft: Draft) -> Int {
 fn add_best(edit draft: Draft, lesson: Size, fair_share: Int) -> Bool {
   var best: Offer? = none
   for first in 0..draft.brief.phrases.size {
+    invariant if best is some(top) { is_unpadded(draft.brief, top.first, top.end) }
+
     offer = best_from(draft, lesson, first, fair_share) else continue
     if best is some(top) and top.score >= offer.score { continue }
     best = offer
@@ -79,6 +81,8 @@ fn add_best(edit draft: Draft, lesson: Size, fair_share: Int) -> Bool {
 // target, but may bridge others. It takes in any of the lesson's own phrases that it touches, so
 // this also lengthens and joins the excerpts that are there.
 fn best_from(draft: Draft, lesson: Size, first: Size, fair_share: Int) -> Offer? {
+  claim if result is some(offer) { is_unpadded(draft.brief, offer.first, offer.end) }
+
   brief = draft.brief
   if brief.hits[first].is_empty() or touches_lesson(draft, lesson, first, first - 1) { return none }
 

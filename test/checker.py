@@ -164,6 +164,7 @@ def check_excerpt(text, number, unused, targets, longest_ms, rest_ms):
     assert len({p.scene for p in phrases}) == 1, text
     assert len(phrases) == 1 or total_ms(phrases) <= longest_ms, text
     assert tally(phrases[:1], targets) and tally(phrases[-1:], targets), text
+    assert all(tally(pair, targets) for pair in zip(phrases, phrases[1:])), f"it's padded: {text}"
 
     place = f"row {first}" if len(phrases) == 1 else f"rows {first}-{last}"
     load = f"{clock(total_ms(phrases))}, effort {total_effort(phrases)}"
