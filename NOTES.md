@@ -24,6 +24,7 @@
 11. The time at the top of a sheet is exactly its excerpts and their rests added up.
 12. Typed quotation marks never hide a row that has all its cells: it's read, or the file is
     refused.
+13. No excerpt has two phrases in a row without a target.
 
 ## Other rules
 - No phrase comes back in a later lesson.
@@ -56,7 +57,7 @@
 - Seconds and minutes are above 0, with a decimal point and at most three decimals.
 - An option that's given twice takes its last value, and that includes `--rest`.
 - A target that asks for more lessons than there are is reported short, and isn't refused.
-- An excerpt begins and ends on a phrase with a target, but may bridge one that has none.
+- An excerpt begins and ends on a phrase with a target.
 - Among excerpts or lessons with equally many different targets, the denser goes later.
 - Meeting the requests comes before isolation, so under tight limits even the first lesson may be
   crowded.

@@ -165,7 +165,8 @@ is its singing alone, and so is the time that `--longest` and density go by.
    stopped while a better plan might still exist.
 2. It fills the room that's left with the passages that give most practice for their effort and
    their time, with any rest. It looks for lone targets for the first lesson, and many together for
-   the last.
+   the last. An excerpt may bridge a single phrase that has no target, in more than one spot, but
+   never two in a row. The phrases on either side of a longer gap can still be separate excerpts.
 3. It orders each lesson's excerpts by how many different targets they have, and the lessons by
    their average. If the limits differ, each lesson is the least crowded one that can stand there
    with all of them still fitting, so the average dips only if no order of these lessons avoids it.
@@ -187,6 +188,7 @@ Proved, for every run that prints its sheets, where a group is one target:
   is those rests added up.
 - Every excerpt is whole phrases from consecutive rows of one scene, and no phrase is used twice.
   Only a phrase that stands alone is longer than `--longest`.
+- No excerpt has two phrases in a row without a target.
 - A target is found once wherever its whole symbols stand in a row in a phrase, in the place that
   you asked for, and nowhere else. Words end as [Places and groups](#places-and-groups) says, and
   every occurrence is initial, medial, final or across.

@@ -78,8 +78,8 @@ fn add_best(edit draft: Draft, lesson: Size, fair_share: Int) -> Bool {
 }
 
 // Tries each excerpt that would start at `first`. An excerpt begins and ends on a phrase with a
-// target, but may bridge others. It takes in any of the lesson's own phrases that it touches, so
-// this also lengthens and joins the excerpts that are there.
+// target, and may bridge others, but never two in a row. It takes in any of the lesson's own
+// phrases that it touches, so this also lengthens and joins the excerpts that are there.
 fn best_from(draft: Draft, lesson: Size, first: Size, fair_share: Int) -> Offer? {
   claim if result is some(offer) { is_unpadded(draft.brief, offer.first, offer.end) }
 
@@ -94,6 +94,8 @@ fn best_from(draft: Draft, lesson: Size, first: Size, fair_share: Int) -> Offer?
     if at > first and (not phrase.follows_on or phrase.load.ms > brief.longest_ms - length_ms) {
       break
     }
+
+    if hits.is_empty() and brief.hits[at - 1].is_empty() { break }
 
     if draft.lesson_of(at) is some(owner) {
       if owner != lesson { break }

@@ -18,6 +18,11 @@ test "a brief bare phrase is bridged, and a long one isn't" {
   expect filled(brief_of(["4,3,a", "15,9,x", "4,3,a"], ["a,1"], [limit(60, 60)])) == [[0, 2]]
 }
 
+test "a single bare phrase is bridged in more than one spot, but two in a row never are" {
+  phrases = ["4,3,a", "1,0,x", "4,3,a", "1,0,x", "4,3,a", "1,0,x", "1,0,x", "4,3,a"]
+  expect filled(brief_of(phrases, ["a,1"], [limit(60, 60)])) == [[0, 1, 2, 3, 4, 7]]
+}
+
 test "a small role is shared among the lessons" {
   brief = brief_of(["1,1,a", "1,1,a", "1,1,a"], ["a,1"], List.filled(3, limit(60, 60)))
   expect filled(brief) == [[0], [1], [2]]
