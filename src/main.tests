@@ -793,3 +793,35 @@ test "two phrases with no target part an excerpt in two" with scenarios {
     expect run_on_with(phrases, ich_once, one_lesson) == CommandResult { stdout: expected }
   })
 }
+
+test "an ellipsis or a dash doesn't hide the sound before it" with scenarios {
+  sounds = "ɪ ç… / d ɪ ç— / m ɪ ç!– / …ç iː / ɪ ç — t a / ɪ ç…t a / tʰ a ʰt"
+  phrases = "scene,seconds,effort,sounds\nA,4,3,{sounds}\n"
+  wanted = "target,lessons\nç,1\nç t,1\n"
+  expected = """
+    Lesson 1 of 1
+    =============
+    Singing time 0:04 of 1:00, effort 3 of 20
+    Targets: [ç] ×6, [ç t] ×1
+    Different targets per excerpt: 2.0
+
+    1. A (row 2)
+       0:04, effort 3. Targets: [ç] ×6, [ç t] ×1
+           ɪ [ç]… / d ɪ [ç]— / m ɪ [ç]!– / …[ç] iː / ɪ [ç] — t a / ɪ [ç…t] a / tʰ a ʰt
+
+
+    Summary
+    =======
+    Target  Asked  Given  Times sung  In lessons
+    [ç]         1      1           6  1
+    [ç t]       1      1           1  1
+
+
+    Every target is in as many lessons as requested.
+
+    """
+
+  with_tool(() => {
+    expect run_on_with(phrases, wanted, one_lesson) == CommandResult { stdout: expected }
+  })
+}
