@@ -134,6 +134,24 @@ test "sounds are found however they're typed, and shown as they were typed" (see
   }
 }
 
+// The symbols and the edges of the words, or none if it's refused.
+fn reading(written: Str) -> (Text, List<Int>)? {
+  sounds = Transcription.read(written) catch _ { return none }
+  expect sounds.marked([]) == tidy(written)
+  (sounds.symbols.join(" "), word_edges(written))
+}
+
+test "wherever they stand, an ellipsis is read as three dots, and a dash as a !" {
+  (mark, plain) = each(("…", "..."), ("–", "!"), ("—", "!"))
+  pieces = ["", " ", "ç", "ː", "/", ".", "'", "?", "|", mark]
+  for code in 0..pieces.size.pow(4) {
+    parts = List.filled_by(4, at => pieces[code / pieces.size.pow(at) % pieces.size])
+    written = parts.join("")
+    expect reading(written).map(((symbols, edges)) => (symbols.replace(mark, plain), edges))
+      == reading(written.replace(mark, plain))
+  }
+}
+
 test "no two different sounds are taken as the same" {
   all_sounds = spellings.map(ways => ways[0]).join(" ")
   for at, ways in spellings {

@@ -8,10 +8,10 @@ from dataclasses import replace
 
 from checker import Member, Phrase, Target, alone, check_course
 
-SYMBOLS = ["a", "aː", "t", "t͡s", "ç", "ɡ", "t'", "?"]
+SYMBOLS = ["a", "aː", "t", "t͡s", "ç", "ɡ", "t'", "?", "—"]
 PAUSES = "|‖"
 PLACES = ["", "initial", "medial", "final", "across"]
-GAPS = [" ", " ", " ", " / ", " ˈ", " / ˌ", ".", ", ", "‿"]
+GAPS = [" ", " ", " ", " / ", " ˈ", " / ˌ", ".", "...", ", ", "‿"]
 KEYS = {"ɡ": "ɡg", "ː": "ː:"}
 
 
@@ -61,11 +61,11 @@ def retype(rng, text):
 
 
 def retype_phrase(rng, phrase):
-    gaps = list(phrase.gaps)
+    gaps = [gap.replace("...", rng.choice(["...", "…"])) for gap in phrase.gaps]
     for at, symbol in enumerate(phrase.sounds):
-        if symbol != "?":  # With marks on it, this would be another symbol.
+        if symbol not in "?—":  # With marks on it, this would be another symbol.
             gaps[at] += "".join(rng.choices("'‘’", k=rng.randint(0, 2)))
-            gaps[at + 1] = "".join(rng.choices("!?;", k=rng.randint(0, 2))) + gaps[at + 1]
+            gaps[at + 1] = "".join(rng.choices("!?;–—", k=rng.randint(0, 2))) + gaps[at + 1]
     return replace(phrase, sounds=[retype(rng, symbol) for symbol in phrase.sounds], gaps=gaps)
 
 
