@@ -16,8 +16,8 @@
 6. The work goes from isolated difficulties to crowded ones.
    With unequal limits, the order of the lessons gives way to rule 1, but only where a limit forces
    it: the work only gets easier if it does in every order of these lessons that fits.
-7. Typing `g` for `ɡ` or `:` for `ː`, or putting apostrophes before or `! ? ;` after a symbol that
-   has a letter, changes no count, no choice of passages and no shortfall.
+7. Typing `g` for `ɡ`, `:` for `ː` or `…` for `...`, or putting apostrophes before or `! ? ; – —`
+   after a symbol that has a letter, changes no count, no choice of passages and no shortfall.
 8. A transcription on a sheet keeps the letters and marks that I typed.
 9. A group counts each stretch of symbols once, however many of its members match it.
 10. Every excerpt is followed by its full rest: its effort times the seconds that I gave.
@@ -41,8 +41,9 @@
   two targets that each ask for three of four places get three and one.
 - A target's marks are dropped, so `ˈa` is every `a`, and `t / t` is every `t t`. Only its `place`
   says where in a word it has to be.
-- A `!` or `'` that another mark parts from its symbol, as in `t...!` or `'ˈç`, is a symbol of its
-  own, like the glottal stop in `ə.?`. So a sequence doesn't run across it, and that `t` isn't final.
+- A `!`, dash or `'` that another mark parts from its symbol, as in `t...!`, `t…—` or `'ˈç`, is a
+  symbol of its own, like the glottal stop in `ə.?`. So a sequence doesn't run across it, and that
+  `t` isn't final.
 - A pause ends a word only if it's the whole symbol `|` or `‖`, so `||` and `t|` don't.
 - A target with a place is refused if no phrase has `/` or `‿`, even if the role has pauses. The
   message names the first row with a place, once the targets have no other mistake.

@@ -66,9 +66,9 @@ sings. It may have a note in a column of your own.
 least number of separate lessons that it should be in. They may also have a `place` and a `group`,
 as [below](#places-and-groups).
 
-A symbol is matched whole, so `e` isn't found in `eː`, nor `t` in `t͡s`. The marks `/ . , ˈ ˌ ‿` are
-printed but aren't sounds, and a sequence runs across them. It doesn't run from one phrase into the
-next, or across a pause that you write as a symbol of its own, such as `|`.
+A symbol is matched whole, so `e` isn't found in `eː`, nor `t` in `t͡s`. The marks `/ . … , ˈ ˌ ‿`
+are printed but aren't sounds, and a sequence runs across them. It doesn't run from one phrase into
+the next, or across a pause that you write as a symbol of its own, such as `|`.
 
 The letters `g` and `ɡ` are the same, and so are the length marks `:` and `ː`, in both files, alone
 or within a symbol. So a colon is never punctuation, and two targets that differ only in these ways
@@ -76,11 +76,12 @@ are refused as one target listed twice. No other letters are taken as the same: 
 Transcriptions and targets are printed with the letters that you typed. A symbol that begins with a
 length mark, as in `z e ː`, is refused in either file, and the message gives its row.
 
-Any of `! ? ;` at the end of a symbol are marks too, and so are any apostrophes (`' ‘ ’`) at its
+Any of `! ? ; – —` at the end of a symbol are marks too, and so are any apostrophes (`' ‘ ’`) at its
 start, so the sheet has `[ç]!` and `'[ç]`. That holds in both files, and a target's marks are
 dropped. Anywhere else in a symbol these characters are part of it, so `t'` isn't `t`. A symbol made
-of nothing but these six, such as `?` for a glottal stop, stays whole. So the `!` in `ç !` or `ç.!`
-is a symbol of its own. Other punctuation is part of the symbol that it touches: `ç…` isn't `ç`.
+of nothing but these eight, such as `?` for a glottal stop, stays whole. So the `!` in `ç !` or
+`ç.!` is a symbol of its own, as is the dash in `ç — t`, and a sequence doesn't run across it. Other
+punctuation is part of the symbol that it touches: `ç-`, with a hyphen, isn't `ç`.
 If semicolons separate your cells, a cell with a `;` needs CSV's quotes, which a spreadsheet adds.
 
 ## Places and groups

@@ -25,7 +25,8 @@ test "two spellings of a target are one target listed twice" {
 
 test "a target's punctuation and apostrophes are dropped, like its other marks" {
   expect targets_of("target,lessons\n'g e:!,1")[0].label() == "[g e:]"
-  expect mistake_in("ç,1\n’ç?,2") == "row 3: the target ç is already listed"
+  expect mistake_in("ç,1\n{each("’ç?", "…ç…", "ç–", "ç—")},2")
+    == "row 3: the target ç is already listed"
 }
 
 test "ditto marks in the notes don't hide a target" {

@@ -27,12 +27,12 @@ pub table Problem | message: Str {
   length_mark     | "has a symbol that begins with a length mark, which has to touch its sound"
 }
 
-// Spaces, word breaks, syllable breaks, stress, liaison and commas aren't sounds.
-fn is_separator(c: Char) -> Bool { c is ' ' | '/' | '.' | 'ˈ' | 'ˌ' | '‿' | ',' }
+// Spaces, word breaks, syllable breaks, stress, liaison, commas and ellipses aren't sounds.
+fn is_separator(c: Char) -> Bool { c is ' ' | '/' | '.' | 'ˈ' | 'ˌ' | '‿' | ',' | '…' }
 
 // Some alphabets use these for sounds, so they're only marks at a symbol's edge.
 fn is_apostrophe(c: Char) -> Bool { c is '\'' | '‘' | '’' }
-fn is_punctuation(c: Char) -> Bool { c is '!' | '?' | ';' }
+fn is_punctuation(c: Char) -> Bool { c is '!' | '?' | ';' | '–' | '—' }
 
 // Splits what stands between separators into the stress marks, the symbol and the punctuation.
 fn split_edge_marks(piece: Str) -> (Str, Str, Str) {

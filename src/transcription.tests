@@ -27,7 +27,7 @@ test "a glottal stop is still a symbol beside another mark" {
 }
 
 test "other punctuation is part of the symbol that it touches" {
-  expect find("ç… (ç) ç- \"ç ¡ç ç: ç", "ç") == [6]
+  expect find("—ç (ç) ç- \"ç ¡ç ç: ç", "ç") == [6]
 }
 
 test "occurrences may overlap, and a long target fits nowhere" {
