@@ -825,3 +825,16 @@ test "an ellipsis or a dash doesn't hide the sound before it" with scenarios {
     expect run_on_with(phrases, wanted, one_lesson) == CommandResult { stdout: expected }
   })
 }
+
+test "a tilde or a raised letter after a stray space is refused in either file" with scenarios {
+  problem = "has a stray accent, half-length mark or raised letter, which has to touch its sound"
+  with_tool(() => {
+    nasal = "scene,seconds,effort,sounds\nA,4,3,b ɔ\u{303}\n,4,3,m ɔ \u{303}\n"
+    expect run_on_with(nasal, "target,lessons\nɔ,1\n", one_lesson)
+      == refusal("role.csv: row 3: \"sounds\" {problem}")
+
+    soft = "scene,seconds,effort,sounds\nA,4,3,m a tʲ\n"
+    expect run_on_with(soft, "target,lessons\na,1\nt ʲ,1\n", one_lesson)
+      == refusal("targets.csv: row 3: \"target\" {problem}")
+  })
+}
