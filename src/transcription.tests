@@ -170,3 +170,35 @@ test "whatever parts a length mark from its sound, the transcription is refused"
     }
   }
 }
+
+fn is_parted(written: Str) -> Bool {
+  _ = Transcription.read(written) catch problem {
+    return problem.message.contains("touch its sound")
+  }
+
+  false
+}
+
+test "whatever parts a diacritic from its sound, the transcription is refused" {
+  gap = each(" ", "\u{a0}", "\n", "/", ".", "…", ",", "ˈ", "ˌ", "‿", "! ", "— ", " '", " ‘’")
+  ending = each("", "!", "—", " n")
+  for mark in ["\u{303}", "\u{303}ː", "\u{361}s", "ˑ", "ˑɐ", "ʰ", "ʲ", "ʷ", "ˠ", "ˤ", "ʷʰ"] {
+    expect find("t{mark}{ending}", "t{mark}") == [0] and find("t{mark}{ending}", "t").is_empty()
+    expect is_parted("t{gap}{mark}{ending}") and is_parted("{mark}{ending}")
+  }
+}
+
+test "so it is for every combining mark that can be seen" {
+  bounds = unicode.category_ranges("M") else panic("M is Unicode's category of combining marks")
+  for range in bounds.chunks(2) {
+    for code in range[0]..=range[1] {
+      mark = Char.of(u32(code)) else panic("a category only has characters")
+      expect is_parted("a {mark}") or unicode.is_default_ignorable(mark)
+    }
+  }
+}
+
+test "a raised letter may come before its sound" {
+  symbol = "{each("ʰ", "ʲ", "ʷ", "ˠ", "ˤ", "ʷʰ")}t"
+  expect Transcription.read("a {symbol}").symbols == ["a", symbol]
+}
