@@ -73,8 +73,11 @@ the next, or across a pause that you write as a symbol of its own, such as `|`.
 The letters `g` and `ɡ` are the same, and so are the length marks `:` and `ː`, in both files, alone
 or within a symbol. So a colon is never punctuation, and two targets that differ only in these ways
 are refused as one target listed twice. No other letters are taken as the same: `a` isn't `ɑ`.
-Transcriptions and targets are printed with the letters that you typed. A symbol that begins with a
-length mark, as in `z e ː`, is refused in either file, and the message gives its row.
+Transcriptions and targets are printed with the letters that you typed.
+
+A diacritic has to touch its sound. A symbol is refused in either file, with its row, if it begins
+with a length mark, as in `z e ː`, with `ˑ`, or with a combining mark such as the tilde of `ɔ̃`. So
+is one made of nothing but the raised letters `ʰ ʲ ʷ ˠ ˤ`, as in `t ʰ`. Both `tʰ` and `ʰt` are fine.
 
 Any of `! ? ; – —` at the end of a symbol are marks too, and so are any apostrophes (`' ‘ ’`) at its
 start, so the sheet has `[ç]!` and `'[ç]`. That holds in both files, and a target's marks are
@@ -217,7 +220,7 @@ Only tested:
 - That typing `g`, `:`, apostrophes or punctuation changes no count, passage or shortfall. A
   script retypes 3,000 random roles, half of them with places and groups. It also checks the hints
   that a target's symbols or letters are in some row.
-- That a length mark which is parted from its sound is refused.
+- That a length mark or a diacritic which is parted from its sound is refused.
 - Putting the page together, so that every lesson, phrase and short target is printed where it
   belongs. That includes writing a time as minutes and seconds, and the figures for an excerpt's
   rows and own time, for effort, for averages and for "In lessons". Two scripts check the sheets

@@ -827,7 +827,7 @@ test "an ellipsis or a dash doesn't hide the sound before it" with scenarios {
 }
 
 test "a tilde or a raised letter after a stray space is refused in either file" with scenarios {
-  problem = "has a stray accent, half-length mark or raised letter, which has to touch its sound"
+  problem = "has a stray accent, ˑ or raised letter, which has to touch its sound"
   with_tool(() => {
     nasal = "scene,seconds,effort,sounds\nA,4,3,b ɔ\u{303}\n,4,3,m ɔ \u{303}\n"
     expect run_on_with(nasal, "target,lessons\nɔ,1\n", one_lesson)

@@ -25,6 +25,7 @@ pub table Problem | message: Str {
   bracket         | "has a square bracket, which the sheets keep for marking targets"
   invisible       | "has an invisible character, which would stop a symbol from matching"
   length_mark     | "has a symbol that begins with a length mark, which has to touch its sound"
+  diacritic       | "has a stray accent, ˑ or raised letter, which has to touch its sound"
 }
 
 // Spaces, word breaks, syllable breaks, stress, liaison, commas and ellipses aren't sounds.
@@ -49,6 +50,15 @@ fn split_edge_marks(piece: Str) -> (Str, Str, Str) {
 // a composed letter such as ǧ hides a g.
 fn standard_spelling(symbol: Str) -> Text {
   unicode.nfc(unicode.nfd(symbol).replace("g", "ɡ").replace(":", "ː"))
+}
+
+// Whether the symbol was parted from its sound. A raised letter may come first in one, as in ʰt.
+fn is_stray_diacritic(symbol: Str) -> Bool {
+  chars = symbol.char_list()
+  first = chars.first() else return false
+  first == 'ˑ'
+    or unicode.category(first) is :nonspacing_mark | :spacing_mark | :enclosing_mark
+    or chars.all(c => c is 'ʰ' | 'ʲ' | 'ʷ' | 'ˠ' | 'ˤ')
 }
 
 // Leaves single spaces, and Unicode's composed form, so that ç is the same however it was typed.
@@ -91,6 +101,7 @@ pub fn Transcription.read(written: Str) -> Transcription {
   symbols = typed.map(symbol => standard_spelling(symbol))
   if symbols.is_empty() { fail Problem.no_symbols }
   if symbols.any(symbol => symbol.starts_with("ː")) { fail Problem.length_mark }
+  if symbols.any(symbol => is_stray_diacritic(symbol)) { fail Problem.diacritic }
   sounds = Transcription { symbols, typed, gaps }
   proof no_spans_add_nothing(sounds, sounds.typed.size)
   sounds

@@ -60,6 +60,7 @@ test "what can't be matched or marked is refused" {
   expect Transcription.read("[a b]") fails :bracket
   expect Transcription.read("a\u{200b} b") fails :invisible
   expect Transcription.read("a\u{1b}") fails :invisible
+  expect Transcription.read("t ʰ e ː") fails :length_mark
 }
 
 test "neighbors get their own brackets, and overlapping spans share them" {
@@ -171,29 +172,26 @@ test "whatever parts a length mark from its sound, the transcription is refused"
   }
 }
 
-fn is_parted(written: Str) -> Bool {
-  _ = Transcription.read(written) catch problem {
-    return problem.message.contains("touch its sound")
-  }
-
-  false
-}
-
 test "whatever parts a diacritic from its sound, the transcription is refused" {
   gap = each(" ", "\u{a0}", "\n", "/", ".", "…", ",", "ˈ", "ˌ", "‿", "! ", "— ", " '", " ‘’")
   ending = each("", "!", "—", " n")
   for mark in ["\u{303}", "\u{303}ː", "\u{361}s", "ˑ", "ˑɐ", "ʰ", "ʲ", "ʷ", "ˠ", "ˤ", "ʷʰ"] {
     expect find("t{mark}{ending}", "t{mark}") == [0] and find("t{mark}{ending}", "t").is_empty()
-    expect is_parted("t{gap}{mark}{ending}") and is_parted("{mark}{ending}")
+    expect Transcription.read("t{gap}{mark}{ending}") fails :diacritic
+    expect Transcription.read("{mark}{ending}") fails :diacritic
   }
 }
 
-test "so it is for every combining mark that can be seen" {
+test "so it is for every combining mark" {
   bounds = unicode.category_ranges("M") else panic("M is Unicode's category of combining marks")
   for range in bounds.chunks(2) {
     for code in range[0]..=range[1] {
       mark = Char.of(u32(code)) else panic("a category only has characters")
-      expect is_parted("a {mark}") or unicode.is_default_ignorable(mark)
+      if unicode.is_default_ignorable(mark) {
+        expect Transcription.read("a {mark}") fails :invisible
+      } else {
+        expect Transcription.read("a {mark}") fails :diacritic
+      }
     }
   }
 }
