@@ -5,6 +5,8 @@
   `target,lessons,note,bar`, the short row `ç,1,"` above `x,4,",12` hides `x`, against rule 12. But
   it has the shape of a real note, with too few separators to end its own row, and you asked for
   those to be read. So it's read as one row.
+- Should more parted diacritics be refused? In `t ʲː` and `t ⁿ` the second symbol isn't made of just
+  the five raised letters that you listed, so it's accepted, and the `t` counts as plain.
 
 ## Rules that must always hold
 1. No lesson takes more minutes or more effort than I allowed it. Its minutes include its rests.

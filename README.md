@@ -215,8 +215,9 @@ Proved, for every run that prints its sheets, where a group is one target:
 Only tested:
 - Reading the input. That includes numbering the rows, tidying spaces and accents, reading minutes
   and seconds, and making the list of targets, with their places, groups and refusals. Random tables
-  check that other columns change nothing. Ditto marks are tried in every set of cells of three
-  rows, with words, numbers or nothing in the others, to check that they hide no row.
+  check that other columns change nothing. Ditto marks are tried in every way that they can join
+  three whole rows of four cells, with words, numbers or nothing beside them, and hide none. A row
+  that's short of cells can still be joined to the one next to it, as [NOTES.md](NOTES.md) shows.
 - That typing `g`, `:`, apostrophes or punctuation changes no count, passage or shortfall. A
   script retypes 3,000 random roles, half of them with places and groups. It also checks the hints
   that a target's symbols or letters are in some row.

@@ -1,4 +1,6 @@
 # Reviews
+Each review describes the commit that it names. Both bugs below have since been mended, and so have
+three of the points for the owner: `…` and dashes, parted diacritics, and bridging several phrases.
 
 ## 2027-01-08, at 73356b1
 One bug was found.
