@@ -1,10 +1,10 @@
 # Notes
 
 ## Open questions about the spec
-- Should a quoted cell be refused if only one of the two lines that it joins has all its cells? Under
-  `target,lessons,note,bar`, the short row `ç,1,"` above `x,4,",12` hides `x`, against rule 12. But
-  it has the shape of a real note, with too few separators to end its own row, and you asked for
-  those to be read. So it's read as one row.
+- Should a quoted cell be refused if only one of the two lines that it joins has all its cells?
+  Under `target,lessons,note,bar`, the short row `ç,1,"` above `x,4,",12` hides `x`, against
+  rule 12. But it has the shape of a real note, with too few separators to end its own row, and you
+  asked for those to be read. So it's read as one row.
 - Should more parted diacritics be refused? In `t ʲː` and `t ⁿ` the second symbol isn't made of just
   the five raised letters that you listed, so it's accepted, and the `t` counts as plain.
 
