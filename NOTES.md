@@ -1,13 +1,5 @@
 # Notes
 
-## Open questions about the spec
-- Should a quoted cell be refused if only one of the two lines that it joins has all its cells?
-  Under `target,lessons,note,bar`, the short row `ç,1,"` above `x,4,",12` hides `x`, against
-  rule 12. But it has the shape of a real note, with too few separators to end its own row, and you
-  asked for those to be read. So it's read as one row.
-- Should more parted diacritics be refused? In `t ʲː` and `t ⁿ` the second symbol isn't made of just
-  the five raised letters that you listed, so it's accepted, and the `t` counts as plain.
-
 ## Rules that must always hold
 1. No lesson takes more minutes or more effort than I allowed it. Its minutes include its rests.
 2. Every excerpt is an unbroken run of whole phrases from one scene, and no phrase is set twice.
@@ -25,7 +17,8 @@
 10. Every excerpt is followed by its full rest: its effort times the seconds that I gave.
 11. The time at the top of a sheet is exactly its excerpts and their rests added up.
 12. Typed quotation marks never hide a row that has all its cells: it's read, or the file is
-    refused.
+    refused. The exception is a ditto mark in a row that's short of cells, which can still join it
+    to the next.
 13. No excerpt has two phrases in a row without a target.
 
 ## Other rules
@@ -46,6 +39,8 @@
 - A `!`, dash or `'` that another mark parts from its symbol, as in `t...!`, `t…—` or `'ˈç`, is a
   symbol of its own, like the glottal stop in `ə.?`. So a sequence doesn't run across it, and that
   `t` isn't final.
+- A parted diacritic is only refused if README.md lists it, so `t ʲː` and `t ⁿ` are accepted, and
+  count as plain `t`.
 - A pause ends a word only if it's the whole symbol `|` or `‖`, so `||` and `t|` don't.
 - A target with a place is refused if no phrase has `/` or `‿`, even if the role has pauses. The
   message names the first row with a place, once the targets have no other mistake.
