@@ -1,5 +1,6 @@
 // These tests run the real main on a simulated machine.
 import server/scenarios { CommandResult, run_command, write_file }
+import ./samples { joined_rows_message }
 
 const role_file = """
   scene,bar,seconds,effort,sounds,words
@@ -673,9 +674,6 @@ test "a phrase is left out if its rest is too long to count" with scenarios {
 const one_lesson = "--lessons 1 --minutes 1 --effort 20"
 const ich_once = "target,lessons\nç,1\n"
 
-const joins_rows =
-  "a quotation mark joins this row to the ones below it. If it's a real cell, put it on one line"
-
 test "ditto marks don't lose a member of a group" with scenarios {
   phrases = "scene,seconds,effort,sounds\nA,4,3,ʃ t a r k / ɪ s t / n ɪ ç t\n"
   wanted = """
@@ -687,7 +685,8 @@ test "ditto marks don't lose a member of a group" with scenarios {
     """
 
   with_tool(() => {
-    expect run_on_with(phrases, wanted, one_lesson) == refusal("targets.csv: row 3: {joins_rows}")
+    expect run_on_with(phrases, wanted, one_lesson)
+      == refusal("targets.csv: {joined_rows_message(3)}")
   })
 }
 
@@ -714,7 +713,7 @@ test "ditto marks don't hide a blank row" with scenarios {
   (phrases, row) = each((with_commas, 3), (with_tabs, 4))
   with_tool(() => {
     expect run_on_with(phrases, ich_once, one_lesson)
-      == refusal("role.csv: row {row}: {joins_rows}")
+      == refusal("role.csv: {joined_rows_message(row)}")
   })
 }
 

@@ -1,11 +1,7 @@
 import random
+import ./samples { as_saved, joined_rows_message, mistake_in }
 
 const headings = "scene,seconds,effort,sounds\n"
-
-fn mistake_in(text: Str) -> Text {
-  _ = read(text) catch mistake { return mistake.message }
-  "none"
-}
 
 test "reads a spreadsheet's export, whatever its separator" {
   separator = each(",", ";", "\t")
@@ -29,24 +25,22 @@ test "a line break inside a cell doesn't break the run" {
 }
 
 test "a mistake says where it is" {
-  expect mistake_in("") == `the first row has no heading "scene"`
-  expect mistake_in("scene,seconds,sounds\n") == `the first row has no heading "effort"`
-  expect mistake_in(headings) == "there are no phrases"
-  expect mistake_in(headings + ",1,1,a") == `row 2: "scene" is empty`
-  expect mistake_in(headings + "A,1,1,a\n\n,1,1,/") == `row 4: "sounds" has no symbols`
-  expect mistake_in(headings + "A\u{1b},1,1,a") == `row 2: "scene" has a control character`
-  expect mistake_in(headings + "A,1,1,a, b").starts_with("line 2: ")
-  expect mistake_in(headings + "A,0,1,a")
+  expect mistake_in("", read) == `the first row has no heading "scene"`
+  expect mistake_in("scene,seconds,sounds\n", read) == `the first row has no heading "effort"`
+  expect mistake_in(headings, read) == "there are no phrases"
+  expect mistake_in(headings + ",1,1,a", read) == `row 2: "scene" is empty`
+  expect mistake_in(headings + "A,1,1,a\n\n,1,1,/", read) == `row 4: "sounds" has no symbols`
+  expect mistake_in(headings + "A\u{1b},1,1,a", read) == `row 2: "scene" has a control character`
+  expect mistake_in(headings + "A,1,1,a, b", read).starts_with("line 2: ")
+  expect mistake_in(headings + "A,0,1,a", read)
     == `row 2: "seconds" has to be a number above 0 with at most 3 decimals, and not "0"`
-  expect mistake_in(headings + "A,1,-1,a")
+  expect mistake_in(headings + "A,1,-1,a", read)
     == `row 2: "effort" has to be a whole number from 0 up, and not "-1"`
 }
 
 test "a quotation that runs over two phrases doesn't make them one" {
   text = "scene\tseconds\teffort\twords\tsounds\nA\t1\t1\t\"Halt\th a l t\n\t50\t9\tein\"\taɪ n\n"
-  expect mistake_in(text)
-    == "row 2: a quotation mark joins this row to the ones below it. "
-      + "If it's a real cell, put it on one line"
+  expect mistake_in(text, read) == joined_rows_message(2)
 }
 
 test "two columns of notes may have the same heading" {
@@ -63,8 +57,6 @@ test "a blank row may have a note, spaces or too few cells" {
   phrases = read("scene,seconds,effort,sounds,notes\nA,1,1,a,\n{blank}\n,1,1,a,")
   expect phrases.map(phrase => (phrase.row, phrase.follows_on)) == [(2, false), (4, false)]
 }
-
-fn as_saved(cell: Str) -> Text { "\"{cell.replace("\"", "\"\"")}\"" }
 
 test "other columns, and how a blank row is written, change nothing" (seed: u32) {
   var rng = random.new(seed)

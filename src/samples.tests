@@ -1,7 +1,8 @@
-// Small briefs for the other modules' tests.
+// Small briefs, and the other helpers that several modules' tests share.
 import ./brief { Brief }
 import ./load { Amount, Load }
 import ./role
+import ./spreadsheet { Mistake }
 import ./targets { Target }
 
 pub fn limit(seconds: Amount, effort: Amount) -> Load { Load { ms: seconds * 1000, effort } }
@@ -26,6 +27,20 @@ pub fn brief_of(
     longest_seconds * 1000,
     rest_ms,
   )
+}
+
+// The cell in quotes, as a spreadsheet would save it.
+pub fn as_saved(cell: Str) -> Text { "\"{cell.replace("\"", "\"\"")}\"" }
+
+// The message that `read` refuses the text with, or "none".
+pub fn mistake_in<T: Owned>(text: Str, read: fn(Str) -> T fails Mistake) -> Text {
+  _ = read(text) catch mistake { return mistake.message }
+  "none"
+}
+
+pub fn joined_rows_message(row: Int) -> Text {
+  "row {row}: a quotation mark joins this row to the ones below it. "
+    + "If it's a real cell, put it on one line"
 }
 
 pub fn every_order(size: Size) -> List<List<Size>> {

@@ -1,6 +1,5 @@
 import random
-
-fn as_saved(cell: Str) -> Text { "\"{cell.replace("\"", "\"\"")}\"" }
+import ./samples { as_saved, joined_rows_message }
 
 // A table with a heading row, a count in the column "n", and words in the others.
 fn draw_table(edit rng: random.Rng, words: [Str]) -> List<List<Text>> {
@@ -133,7 +132,7 @@ test "the separator is the one that gives the headings, though every row has mor
 
 test "quotes that join the headings to the first row don't make a heading" {
   expect counts_in("w1\t\"\tn\n\t\"\t1\nHalt\tmein Herr\t2") fails Mistake {
-    message: "row 1: {joins_rows}",
+    message: joined_rows_message(1),
   }
 
   expect counts_in("w1\t\"\tn\n\"\tx\t1\nHalt\tmein Herr\t2") fails Mistake {

@@ -1,8 +1,7 @@
-import ./samples { targets_of }
+import ./samples { joined_rows_message, mistake_in, targets_of }
 
-fn mistake_in(rows: Str, headings: Str = "target,lessons") -> Text {
-  _ = targets_of("{headings}\n{rows}") catch mistake { return mistake.message }
-  "none"
+fn mistake_in_rows(rows: Str, headings: Str = "target,lessons") -> Text {
+  mistake_in("{headings}\n{rows}", targets_of)
 }
 
 test "reads sounds and sequences" {
@@ -13,28 +12,26 @@ test "reads sounds and sequences" {
 }
 
 test "a mistake says where it is" {
-  expect mistake_in("") == "there are no targets"
-  expect mistake_in(",1") == `row 2: "target" has no symbols`
-  expect mistake_in("ç,1\nc\u{327},2") == "row 3: the target ç is already listed"
-  expect mistake_in("a,0") == `row 2: "lessons" has to be a whole number from 1 up, and not "0"`
+  expect mistake_in_rows("") == "there are no targets"
+  expect mistake_in_rows(",1") == `row 2: "target" has no symbols`
+  expect mistake_in_rows("ç,1\nc\u{327},2") == "row 3: the target ç is already listed"
+  expect mistake_in_rows("a,0")
+    == `row 2: "lessons" has to be a whole number from 1 up, and not "0"`
 }
 
 test "two spellings of a target are one target listed twice" {
-  expect mistake_in("ɡ eː,1\ng e:,1") == "row 3: the target g e: is already listed"
+  expect mistake_in_rows("ɡ eː,1\ng e:,1") == "row 3: the target g e: is already listed"
 }
 
 test "a target's punctuation and apostrophes are dropped, like its other marks" {
   expect targets_of("target,lessons\n'g e:!,1")[0].label() == "[g e:]"
-  expect mistake_in("ç,1\n{each("’ç?", "…ç…", "ç–", "ç—")},2")
+  expect mistake_in_rows("ç,1\n{each("’ç?", "…ç…", "ç–", "ç—")},2")
     == "row 3: the target ç is already listed"
 }
 
 test "ditto marks in the notes don't hide a target" {
   text = "target,lessons,note\nç,5,hard\nx,4,\"\nyː,3,\"\n"
-  expect targets_of(text) fails Mistake {
-    message: "row 3: a quotation mark joins this row to the ones below it. "
-      + "If it's a real cell, put it on one line",
-  }
+  expect mistake_in(text, targets_of) == joined_rows_message(3)
 }
 
 test "nor does a quotation mark in the heading" {
@@ -50,14 +47,14 @@ test "a place may have capitals, and makes a different target of the same symbol
 }
 
 test "a place that can't be met is refused" {
-  expect mistake_in("t,,1\nt,stressed,1", with_place)
+  expect mistake_in_rows("t,,1\nt,stressed,1", with_place)
     == `row 3: "place" has to be initial, medial, final, across or empty, and not "stressed"`
-  expect mistake_in("{each("t", "t /", "t͡s")},across,1", with_place)
+  expect mistake_in_rows("{each("t", "t /", "t͡s")},across,1", with_place)
     == `row 2: "place" can't be across for a single symbol`
 }
 
 test "the same symbols and place can't be listed twice" {
-  expect mistake_in("ɡ,final,1\nɡ,,1\ng,Final,2", with_place)
+  expect mistake_in_rows("ɡ,final,1\nɡ,,1\ng,Final,2", with_place)
     == "row 4: the target g (final) is already listed"
 }
 
@@ -79,20 +76,20 @@ test "capitals tell groups apart, but spare spaces and how an accent is typed do
 }
 
 test "a group's rows have to agree on its lessons" {
-  expect mistake_in("stops,p,,\nstops,t,,2", with_group)
+  expect mistake_in_rows("stops,p,,\nstops,t,,2", with_group)
     == `row 2: "lessons" has to be a whole number from 1 up, and not ""`
-  expect mistake_in("stops,p,,2\nstops,t,,\n,a,,3\nstops,k,,3", with_group)
+  expect mistake_in_rows("stops,p,,2\nstops,t,,\n,a,,3\nstops,k,,3", with_group)
     == `row 5: "lessons" has to be empty, or 2 as in the first row of {stops}`
-  expect mistake_in("stops,p,,2\nstops,t,,0", with_group)
+  expect mistake_in_rows("stops,p,,2\nstops,t,,0", with_group)
     == `row 3: "lessons" has to be a whole number from 1 up, and not "0"`
-  expect mistake_in(",p,,2\n,t,,", with_group)
+  expect mistake_in_rows(",p,,2\n,t,,", with_group)
     == `row 3: "lessons" has to be a whole number from 1 up, and not ""`
 }
 
 test "a member can't be listed twice in its group, nor a target twice beside it" {
-  expect mistake_in("stops,p,,1\nstops,ɡ,final,\n,ɡ,final,1\nstops,g,Final,", with_group)
+  expect mistake_in_rows("stops,p,,1\nstops,ɡ,final,\n,ɡ,final,1\nstops,g,Final,", with_group)
     == "row 5: the target g (final) is already listed"
-  expect mistake_in(",p,,1\nstops,p,,1\n,p,,1", with_group)
+  expect mistake_in_rows(",p,,1\nstops,p,,1\n,p,,1", with_group)
     == "row 4: the target p is already listed"
 }
 
