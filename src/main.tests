@@ -1,8 +1,8 @@
 // These tests run the real main on a simulated machine.
-import server/scenarios { CommandResult, run_command, write_file }
+import server/scenarios { CommandResult, run_command }
 import ./samples { joined_rows_message }
 
-const role_file = """
+const aria = """
   scene,bar,seconds,effort,sounds,words
   Aria,3,4.5,2,ɪ ç / f yː l / ɛ s,Ich fühl es
   ,5,3,1,ʊ n t,und
@@ -10,23 +10,27 @@ const role_file = """
   ,9,61,3,ˈʃ p ʁ ɪ ç t / n ɪ ç t,spricht nicht
   """
 
-const targets_file = "target,lessons\nç,2\nç t,1\nyː,2\nø,1\n"
+const aria_targets = "target,lessons\nç,2\nç t,1\nyː,2\nø,1\n"
+const mit_dir = "scene,seconds,effort,sounds\nA,4,1,m ɪ t / d iː ɐ\n"
+const ich_once = "target,lessons\nç,1\n"
 
-fn with_tool(scene: fn()) {
-  files = [("role.csv", role_file), ("targets.csv", targets_file)]
-  scenarios.run(main, autostart: false, files: files.map(x => (x.0, x.1.bytes)), scene)
-}
+const light_lesson = "--lessons 1 --minutes 1 --effort 9"
+const heavy_lesson = "--lessons 1 --minutes 1 --effort 20"
 
-fn run_with(options: Str) -> CommandResult { run_command("role.csv targets.csv {options}") }
+// Runs the command on a machine that has just role.csv and targets.csv.
+fn run(
+  role_csv: [u8],
+  targets_csv: [u8],
+  options: Str = light_lesson,
+  operands: Str = "role.csv targets.csv",
+) -> CommandResult {
+  files = [("role.csv", role_csv), ("targets.csv", targets_csv)]
+  var outcome = CommandResult {}
+  scenarios.run(main, autostart: false, files: files, () => {
+    outcome = run_command("{operands} {options}")
+  })
 
-fn run_on_with(phrases: Str, wanted: Str, options: Str) -> CommandResult {
-  write_file("role.csv", phrases)
-  write_file("targets.csv", wanted)
-  run_with(options)
-}
-
-fn run_on(phrases: Str, wanted: Str, lessons: Int = 1) -> CommandResult {
-  run_on_with(phrases, wanted, "--lessons {lessons} --minutes 1 --effort 9")
+  outcome
 }
 
 fn refusal(message: Str) -> CommandResult {
@@ -75,89 +79,77 @@ test "prints the sheets, the summary and the short targets" with scenarios {
 
     """
 
-  with_tool(() => {
-    expect run_with("--lessons 2 --minutes 0.5,2 --effort 5") == CommandResult { stdout: expected }
-  })
+  expect run(aria, aria_targets, "--lessons 2 --minutes 0.5,2 --effort 5")
+    == CommandResult { stdout: expected }
 }
 
 test "there are six lessons by default, and one with nothing in it says so" with scenarios {
-  with_tool(() => {
-    write_file("targets.csv", "target,lessons\nç,2")
-    printed = run_with("--minutes 2 --effort 5").stdout
-    expect printed.contains("Lesson 6 of 6\n=============\nNo passage with a target is left")
-    expect printed.ends_with("\nEvery target is in as many lessons as requested.\n")
-  })
+  printed = run(aria, "target,lessons\nç,2", "--minutes 2 --effort 5").stdout
+  expect printed.contains("Lesson 6 of 6\n=============\nNo passage with a target is left")
+  expect printed.ends_with("\nEvery target is in as many lessons as requested.\n")
 }
 
 test "a wrong option is refused" with scenarios {
-  with_tool(() => {
-    expect run_with("--minutes 1,5 --effort 5")
-      == refusal("--minutes has 2 values, but --lessons is 6")
-    expect run_with("--minutes 0 --effort 5")
-      == refusal(`--minutes has to be a number above 0 with at most 3 decimals, and not "0"`)
-    expect run_with("--minutes 1 --effort 5,x")
-      == refusal(`--effort has to be a whole number from 0 up, and not "x"`)
-    expect run_with("--minutes 1 --effort 5 --longest 0")
-      == refusal("--longest has to be a number above 0 with at most 3 decimals")
-    expect run_with(each("--minutes 1", "--minutes 1 --effort 5 --lessons 0")).exit_code == 2
-  })
+  expect run(aria, aria_targets, "--minutes 1,5 --effort 5")
+    == refusal("--minutes has 2 values, but --lessons is 6")
+  expect run(aria, aria_targets, "--minutes 0 --effort 5")
+    == refusal(`--minutes has to be a number above 0 with at most 3 decimals, and not "0"`)
+  expect run(aria, aria_targets, "--minutes 1 --effort 5,x")
+    == refusal(`--effort has to be a whole number from 0 up, and not "x"`)
+  expect run(aria, aria_targets, "--minutes 1 --effort 5 --longest 0")
+    == refusal("--longest has to be a number above 0 with at most 3 decimals")
+  expect run(
+    aria,
+    aria_targets,
+    each("--minutes 1", "--minutes 1 --effort 5 --lessons 0"),
+  ).exit_code == 2
 }
 
 test "a mistake in a file names the file" with scenarios {
-  with_tool(() => {
-    expect run_command("x targets.csv --minutes 1 --effort 5")
-      == refusal("x: no such file or folder")
-    expect run_command("targets.csv role.csv --minutes 1 --effort 5")
-      == refusal(`targets.csv: the first row has no heading "scene"`)
-  })
+  expect run(aria, aria_targets, "--minutes 1 --effort 5", operands: "x targets.csv")
+    == refusal("x: no such file or folder")
+  expect run(aria, aria_targets, "--minutes 1 --effort 5", operands: "targets.csv role.csv")
+    == refusal(`targets.csv: the first row has no heading "scene"`)
 }
 
 test "a length mark after a stray space is refused in either file" with scenarios {
   problem = "has a symbol that begins with a length mark, which has to touch its sound"
-  with_tool(() => {
-    write_file("targets.csv", "target,lessons\ne,1\ne :,1\n")
-    expect run_with("--minutes 1 --effort 9") == refusal("targets.csv: row 3: \"target\" {problem}")
-
-    write_file("targets.csv", "target,lessons\ne,1\n")
-    write_file("role.csv", "scene,seconds,effort,sounds\nA,4,1,z e ː\n")
-    expect run_with("--minutes 1 --effort 9") == refusal("role.csv: row 2: \"sounds\" {problem}")
-  })
+  options = "--minutes 1 --effort 9"
+  expect run(aria, "target,lessons\ne,1\ne :,1\n", options)
+    == refusal("targets.csv: row 3: \"target\" {problem}")
+  expect run("scene,seconds,effort,sounds\nA,4,1,z e ː\n", "target,lessons\ne,1\n", options)
+    == refusal("role.csv: row 2: \"sounds\" {problem}")
 }
 
 test "the largest numbers that can be read don't overflow" with scenarios {
   most = Int.max_value()
   huge = "A,{most / 1000},{most},a\n"
-  with_tool(() => {
-    write_file("role.csv", "scene,seconds,effort,sounds\n{huge}A,{most / 2000},{most},a\n{huge}")
-    write_file("targets.csv", "target,lessons\na,{most}\nb,{most}")
-    run = run_with("--minutes {most / 60_000} --effort {most} --longest {most / 1000}")
-    expect run.exit_code == 0
-    expect run.stdout.contains("[a] is in 1 of {most.with_commas()} lessons.")
-  })
+  role_csv = "scene,seconds,effort,sounds\n{huge}A,{most / 2000},{most},a\n{huge}"
+  options = "--minutes {most / 60_000} --effort {most} --longest {most / 1000}"
+  outcome = run(role_csv, "target,lessons\na,{most}\nb,{most}", options)
+  expect outcome.exit_code == 0
+  expect outcome.stdout.contains("[a] is in 1 of {most.with_commas()} lessons.")
 }
 
 test "a damaged role is planned or refused" (position: u16, new_byte: u8?) with scenarios {
-  var damaged = copy role_file.bytes
+  var damaged = copy aria.bytes
   at = Int(position) % damaged.size
   if new_byte is some(byte) { damaged[at] = byte } else { damaged.truncate(at) }
-  with_tool(() => {
-    write_file("role.csv", damaged)
-    run = run_with("--minutes 2 --effort 5")
-    if run.exit_code == 0 {
-      expect run.stderr == "" and run.stdout.contains("Summary")
-    } else {
-      expect run.exit_code == 2 and run.stdout == "" and run.stderr.contains("role.csv")
-    }
-  })
+  outcome = run(damaged, aria_targets, "--minutes 2 --effort 5")
+  if outcome.exit_code == 0 {
+    expect outcome.stderr == "" and outcome.stdout.contains("Summary")
+  } else {
+    expect outcome.exit_code == 2 and outcome.stdout == "" and outcome.stderr.contains("role.csv")
+  }
 }
 
 test "a final sound is counted and marked only where a word ends" with scenarios {
-  phrases = """
+  role_csv = """
     scene,seconds,effort,sounds
     A,4,1,t oː t / ˈr ɛ t.ə t! / ˈʃ a t.t ə n / ɪ s t‿ɛ s / ɡ u: t | m ʊ t ɐ / m ɪ t
     """
 
-  wanted = """
+  targets_csv = """
     target,place,lessons
     t,Final,1
     """
@@ -184,18 +176,16 @@ test "a final sound is counted and marked only where a word ends" with scenarios
 
     """
 
-  with_tool(() => {
-    expect run_on(phrases, wanted) == CommandResult { stdout: expected }
-  })
+  expect run(role_csv, targets_csv) == CommandResult { stdout: expected }
 }
 
 test "the same symbols in different places are different targets" with scenarios {
-  phrases = """
+  role_csv = """
     scene,seconds,effort,sounds
     A,4,1,oː / d a s / t oː ɐ / ɪ s t / ˈl ɪ s t ɪ ç ‖ ˈoː n ə / s t iː l
     """
 
-  wanted = """
+  targets_csv = """
     target,place,lessons
     oː,initial,1
     oː,final,1
@@ -232,77 +222,63 @@ test "the same symbols in different places are different targets" with scenarios
 
     """
 
-  with_tool(() => {
-    expect run_on(phrases, wanted) == CommandResult { stdout: expected }
-  })
+  expect run(role_csv, targets_csv) == CommandResult { stdout: expected }
 }
 
-const mit_dir = "scene,seconds,effort,sounds\nA,4,1,m ɪ t / d iː ɐ\n"
-
 test "a single symbol can't be across words" with scenarios {
-  with_tool(() => {
-    expect run_on(mit_dir, "target,place,lessons\nt,across,1\n")
-      == refusal(`targets.csv: row 2: "place" can't be across for a single symbol`)
-  })
+  expect run(mit_dir, "target,place,lessons\nt,across,1\n")
+    == refusal(`targets.csv: row 2: "place" can't be across for a single symbol`)
 }
 
 test "a place is refused unless some phrase has a word break" with scenarios {
   problem = "a place needs word breaks, but no phrase of the role has / or ‿"
-  phrases = "scene,seconds,effort,sounds\nA,4,1,m ɪ t {each("", "|", "‖", ".")} d iː ɐ\n"
-  wanted = "target,place,lessons\nt,,1\nt,final,1\nd,initial,1\n"
-  with_tool(() => {
-    expect run_on(phrases, wanted) == refusal("targets.csv: row 3: {problem}")
-    expect run_on(phrases, "target,place,lessons\nt,,1\n").exit_code == 0
-    for broken in ["a / b", "a‿b", "/ a", "a‿"] {
-      expect run_on("{phrases}B,1,1,{broken}\n", wanted).exit_code == 0
-    }
-  })
+  role_csv = "scene,seconds,effort,sounds\nA,4,1,m ɪ t {each("", "|", "‖", ".")} d iː ɐ\n"
+  targets_csv = "target,place,lessons\nt,,1\nt,final,1\nd,initial,1\n"
+  expect run(role_csv, targets_csv) == refusal("targets.csv: row 3: {problem}")
+  expect run(role_csv, "target,place,lessons\nt,,1\n").exit_code == 0
+  for broken in ["a / b", "a‿b", "/ a", "a‿"] {
+    expect run("{role_csv}B,1,1,{broken}\n", targets_csv).exit_code == 0
+  }
 }
 
 test "the reasons and hints go by a target's place" with scenarios {
-  phrases =
+  role_csv =
     "scene,seconds,effort,sounds\nA,4,1,a / ʃtaɪn\nB,4,1,h ɛ r ʃ t / n uː n\nC,4,1,ʃ t / a n\n"
-  wanted = "target,place,lessons\nʃ t,medial,1\nt aɪ,medial,1\nx,final,1\nn,initial,2\n"
-  with_tool(() => {
-    expect run_on(phrases, wanted).stdout.ends_with("""
-      [ʃ t] (medial) is in 0 of 1 lesson. The role never has it. Its symbols are in row 3, but not in that place.
-      [t aɪ] (medial) is in 0 of 1 lesson. The role never has it. Its letters are in row 2, but not as these whole symbols.
-      [x] (final) is in 0 of 1 lesson. The role never has it.
-      [n] (initial) is in 1 of 2 lessons. The role has it in only 1 phrase.
+  targets_csv = "target,place,lessons\nʃ t,medial,1\nt aɪ,medial,1\nx,final,1\nn,initial,2\n"
+  expect run(role_csv, targets_csv).stdout.ends_with("""
+    [ʃ t] (medial) is in 0 of 1 lesson. The role never has it. Its symbols are in row 3, but not in that place.
+    [t aɪ] (medial) is in 0 of 1 lesson. The role never has it. Its letters are in row 2, but not as these whole symbols.
+    [x] (final) is in 0 of 1 lesson. The role never has it.
+    [n] (initial) is in 1 of 2 lessons. The role has it in only 1 phrase.
 
-      """)
-  })
+    """)
 }
 
 test "a group whose rows disagree about lessons is refused" with scenarios {
   problem = `"lessons" has to be empty, or 1 as in the first row of {stops}`
-  with_tool(() => {
-    expect run_on(mit_dir, "group,target,lessons\nstops,t,1\nstops,d,2\n")
-      == refusal("targets.csv: row 3: {problem}")
-  })
+  expect run(mit_dir, "group,target,lessons\nstops,t,1\nstops,d,2\n")
+    == refusal("targets.csv: row 3: {problem}")
 }
 
 test "a group's hint names the first row that fits any member" with scenarios {
-  phrases = "scene,seconds,effort,sounds\nA,4,1,pa / xa\nB,4,1,a t a ka\nC,4,1,a l a\n"
-  wanted = "group,target,place,lessons\nA,p,,1\nA,l,final,\nA,t,final,\nB,k,,1\nB,x,,\n"
-  with_tool(() => {
-    expect run_on(phrases, wanted).stdout.ends_with("""
-      \{A} is in 0 of 1 lesson. The role never has it. Its symbols are in row 3, but not in that place.
-      \{B} is in 0 of 1 lesson. The role never has it. Its letters are in row 2, but not as these whole symbols.
+  role_csv = "scene,seconds,effort,sounds\nA,4,1,pa / xa\nB,4,1,a t a ka\nC,4,1,a l a\n"
+  targets_csv = "group,target,place,lessons\nA,p,,1\nA,l,final,\nA,t,final,\nB,k,,1\nB,x,,\n"
+  expect run(role_csv, targets_csv).stdout.ends_with("""
+    \{A} is in 0 of 1 lesson. The role never has it. Its symbols are in row 3, but not in that place.
+    \{B} is in 0 of 1 lesson. The role never has it. Its letters are in row 2, but not as these whole symbols.
 
-      """)
-  })
+    """)
 }
 
 test "a group is one target, and the summary has a row for each member" with scenarios {
-  phrases = """
+  role_csv = """
     scene,seconds,effort,sounds
     A,4,5,ˈv a r t ə n / z iː
     B,4,5,r aʊ p / ʊ n t / t oː t
     C,4,5,m ɪ t / ˈiː r ə m
     """
 
-  wanted = """
+  targets_csv = """
     group,target,place,lessons
     final stops,p,final,2
     ,r,initial,2
@@ -349,18 +325,17 @@ test "a group is one target, and the summary has a row for each member" with sce
 
     """
 
-  with_tool(() => {
-    expect run_on(phrases, wanted, lessons: 2) == CommandResult { stdout: expected }
-  })
+  expect run(role_csv, targets_csv, "--lessons 2 --minutes 1 --effort 9")
+    == CommandResult { stdout: expected }
 }
 
 test "a member counts for each group that it's in, and by itself" with scenarios {
-  phrases = """
+  role_csv = """
     scene,seconds,effort,sounds
     A,4,1,ɪ ç / n ɪ ç t / oː
     """
 
-  wanted = """
+  targets_csv = """
     group,target,place,lessons
     ich,ç,,1
     ich,ç,final,
@@ -401,19 +376,17 @@ test "a member counts for each group that it's in, and by itself" with scenarios
 
     """
 
-  with_tool(() => {
-    expect run_on(phrases, wanted) == CommandResult { stdout: expected }
-  })
+  expect run(role_csv, targets_csv) == CommandResult { stdout: expected }
 }
 
 test "a group that the role never has is short, and so are targets out of place" with scenarios {
-  phrases = """
+  role_csv = """
     scene,seconds,effort,sounds
     A,4,1,a / ʃtaɪn
     B,4,1,h ɛ r ʃ t / n uː n
     """
 
-  wanted = """
+  targets_csv = """
     group,target,place,lessons
     ,a,,1
     ,ʃ t,initial,1
@@ -456,14 +429,12 @@ test "a group that the role never has is short, and so are targets out of place"
 
     """
 
-  with_tool(() => {
-    expect run_on(phrases, wanted) == CommandResult { stdout: expected }
-  })
+  expect run(role_csv, targets_csv) == CommandResult { stdout: expected }
 }
 
 test "each excerpt is followed by its rest, and the lesson's time has both" with scenarios {
-  phrases = "scene,seconds,effort,sounds\nA,4,3,ɪ ç\nB,8,5,d ɔ x / n ɪ ç t\n"
-  wanted = "target,lessons\nç,1\nx,1\n"
+  role_csv = "scene,seconds,effort,sounds\nA,4,3,ɪ ç\nB,8,5,d ɔ x / n ɪ ç t\n"
+  targets_csv = "target,lessons\nç,1\nx,1\n"
   options = "--lessons 1 --minutes 2 --effort 20 --rest 2"
   expected = """
     Lesson 1 of 1
@@ -494,14 +465,11 @@ test "each excerpt is followed by its rest, and the lesson's time has both" with
 
     """
 
-  with_tool(() => {
-    expect run_on_with(phrases, wanted, options) == CommandResult { stdout: expected }
-  })
+  expect run(role_csv, targets_csv, options) == CommandResult { stdout: expected }
 }
 
 test "joined phrases have one rest, which doesn't count toward --longest" with scenarios {
-  phrases = "scene,seconds,effort,words,sounds\nA,4,1,ich,ɪ ç\n,5,3,dich nicht,d ɪ ç / n ɪ ç t\n"
-  wanted = "target,lessons\nç,1\n"
+  role_csv = "scene,seconds,effort,words,sounds\nA,4,1,ich,ɪ ç\n,5,3,dich nicht,d ɪ ç / n ɪ ç t\n"
   options = "--lessons 1 --minutes 2 --effort 20 --longest 9 --rest 1.5"
   expected = """
     Lesson 1 of 1
@@ -529,14 +497,11 @@ test "joined phrases have one rest, which doesn't count toward --longest" with s
 
     """
 
-  with_tool(() => {
-    expect run_on_with(phrases, wanted, options) == CommandResult { stdout: expected }
-  })
+  expect run(role_csv, ich_once, options) == CommandResult { stdout: expected }
 }
 
 test "an excerpt of effort 0 has no rest, and an empty lesson has no time" with scenarios {
-  phrases = "scene,seconds,effort,sounds\nA,3,0,m ɪ ç\n"
-  wanted = "target,lessons\nç,1\n"
+  role_csv = "scene,seconds,effort,sounds\nA,3,0,m ɪ ç\n"
   options = "--lessons 2 --minutes 1 --effort 9 --rest 5"
   expected = """
     Lesson 1 of 2
@@ -565,14 +530,11 @@ test "an excerpt of effort 0 has no rest, and an empty lesson has no time" with 
 
     """
 
-  with_tool(() => {
-    expect run_on_with(phrases, wanted, options) == CommandResult { stdout: expected }
-  })
+  expect run(role_csv, ich_once, options) == CommandResult { stdout: expected }
 }
 
 test "a rest isn't rounded" with scenarios {
-  phrases = "scene,seconds,effort,sounds\nA,4.5,5,l ɪ ç t\n"
-  wanted = "target,lessons\nç,1\n"
+  role_csv = "scene,seconds,effort,sounds\nA,4.5,5,l ɪ ç t\n"
   options = "--lessons 1 --minutes 5 --effort 9 --rest 12.125"
   expected = """
     Lesson 1 of 1
@@ -597,14 +559,11 @@ test "a rest isn't rounded" with scenarios {
 
     """
 
-  with_tool(() => {
-    expect run_on_with(phrases, wanted, options) == CommandResult { stdout: expected }
-  })
+  expect run(role_csv, ich_once, options) == CommandResult { stdout: expected }
 }
 
 test "a rest doesn't make an excerpt less dense" with scenarios {
-  phrases = "scene,seconds,effort,sounds\nA,2,5,ɪ ç\nB,6,0,d ɪ ç\n"
-  wanted = "target,lessons\nç,1\n"
+  role_csv = "scene,seconds,effort,sounds\nA,2,5,ɪ ç\nB,6,0,d ɪ ç\n"
   options = "--lessons 1 --minutes 2 --effort 20 --rest 3"
   expected = """
     Lesson 1 of 1
@@ -633,50 +592,39 @@ test "a rest doesn't make an excerpt less dense" with scenarios {
 
     """
 
-  with_tool(() => {
-    expect run_on_with(phrases, wanted, options) == CommandResult { stdout: expected }
-  })
+  expect run(role_csv, ich_once, options) == CommandResult { stdout: expected }
 }
 
 test "--rest is refused unless it has one number above 0" with scenarios {
-  with_tool(() => {
-    for value in [" 0", " 1,2", " -1", " 1.0005", " long", " 1e99", " -x", "=", ""] {
-      expect run_with("--lessons 2 --minutes 1 --effort 9 --rest{value}")
-        == refusal("--rest has to be a number above 0 with at most 3 decimals")
-    }
-  })
+  for value in [" 0", " 1,2", " -1", " 1.0005", " long", " 1e99", " -x", "=", ""] {
+    expect run(aria, aria_targets, "--lessons 2 --minutes 1 --effort 9 --rest{value}")
+      == refusal("--rest has to be a number above 0 with at most 3 decimals")
+  }
 }
 
 test "a lesson's last rest has to fit it too" with scenarios {
-  phrases = "scene,seconds,effort,sounds\nA,4,1,ɪ ç\n"
-  wanted = "target,lessons\nç,1\n"
-  options = "--lessons 1 --minutes 1 --effort 9"
-  with_tool(() => {
-    expect run_on_with(phrases, wanted, "{options} --rest 56").stdout
-      .contains("Time 1:00 of 1:00 with 0:56 of rest")
-    expect run_on_with(phrases, wanted, "{options} --rest 56.001").stdout
-      .ends_with("The role has it in 1 phrase, but no more can fit a lesson's limits.\n")
-  })
+  role_csv = "scene,seconds,effort,sounds\nA,4,1,ɪ ç\n"
+  expect run(role_csv, ich_once, "{light_lesson} --rest 56").stdout
+    .contains("Time 1:00 of 1:00 with 0:56 of rest")
+  expect run(role_csv, ich_once, "{light_lesson} --rest 56.001").stdout
+    .ends_with("The role has it in 1 phrase, but no more can fit a lesson's limits.\n")
 }
 
 test "a phrase is left out if its rest is too long to count" with scenarios {
   most = Int.max_value()
-  phrases = "scene,seconds,effort,sounds\nA,1,0,a\nA,1,{most},a\nA,1,{most},a\n"
+  role_csv = "scene,seconds,effort,sounds\nA,1,0,a\nA,1,{most},a\nA,1,{most},a\n"
   rest = each("0.001", "2", "{most / 1000}")
   options = "--lessons 2 --minutes {most / 60_000} --effort {most} --rest {rest}"
-  with_tool(() => {
-    run = run_on_with(phrases, "target,lessons\na,2\n", options)
-    expect run.exit_code == 0 and run.stdout.contains("1. A (row 2)")
-    expect run.stdout.contains("1 of 2 lessons. The role has it in 3 phrases, but no more can fit")
-  })
+  outcome = run(role_csv, "target,lessons\na,2\n", options)
+  expect outcome.exit_code == 0 and outcome.stdout.contains("1. A (row 2)")
+  expect outcome.stdout.contains(
+    "1 of 2 lessons. The role has it in 3 phrases, but no more can fit"
+  )
 }
 
-const one_lesson = "--lessons 1 --minutes 1 --effort 20"
-const ich_once = "target,lessons\nç,1\n"
-
 test "ditto marks don't lose a member of a group" with scenarios {
-  phrases = "scene,seconds,effort,sounds\nA,4,3,ʃ t a r k / ɪ s t / n ɪ ç t\n"
-  wanted = """
+  role_csv = "scene,seconds,effort,sounds\nA,4,3,ʃ t a r k / ɪ s t / n ɪ ç t\n"
+  targets_csv = """
     group,target,place,lessons,note
     final stops,p,final,1,release it
     final stops,k,final,,"
@@ -684,10 +632,8 @@ test "ditto marks don't lose a member of a group" with scenarios {
 
     """
 
-  with_tool(() => {
-    expect run_on_with(phrases, wanted, one_lesson)
-      == refusal("targets.csv: {joined_rows_message(3)}")
-  })
+  expect run(role_csv, targets_csv, heavy_lesson)
+    == refusal("targets.csv: {joined_rows_message(3)}")
 }
 
 test "ditto marks don't hide a blank row" with scenarios {
@@ -710,15 +656,12 @@ test "ditto marks don't hide a blank row" with scenarios {
 
     """
 
-  (phrases, row) = each((with_commas, 3), (with_tabs, 4))
-  with_tool(() => {
-    expect run_on_with(phrases, ich_once, one_lesson)
-      == refusal("role.csv: {joined_rows_message(row)}")
-  })
+  (role_csv, row) = each((with_commas, 3), (with_tabs, 4))
+  expect run(role_csv, ich_once, heavy_lesson) == refusal("role.csv: {joined_rows_message(row)}")
 }
 
 test "other cells of several lines are read" with scenarios {
-  phrases = """
+  role_csv = """
     scene,seconds,effort,words,sounds
     A,4,3,"Ich, ich
     nicht",ɪ ç / ɪ ç / n ɪ ç t
@@ -727,7 +670,7 @@ test "other cells of several lines are read" with scenarios {
 
     """
 
-  wanted = "target,lessons,note\nç,1,\"worst in bars\n12, 14\"\n"
+  targets_csv = "target,lessons,note\nç,1,\"worst in bars\n12, 14\"\n"
   expected = """
     Lesson 1 of 1
     =============
@@ -755,13 +698,12 @@ test "other cells of several lines are read" with scenarios {
 
     """
 
-  with_tool(() => {
-    expect run_on_with(phrases, wanted, one_lesson) == CommandResult { stdout: expected }
-  })
+  expect run(role_csv, targets_csv, heavy_lesson) == CommandResult { stdout: expected }
 }
 
 test "two phrases with no target part an excerpt in two" with scenarios {
-  phrases = "scene,seconds,effort,sounds\nA,4,3,ɪ ç / n ɪ ç t\n,1,1,j aː\n,1,1,n aɪ n\n,4,3,d ɪ ç\n"
+  role_csv =
+    "scene,seconds,effort,sounds\nA,4,3,ɪ ç / n ɪ ç t\n,1,1,j aː\n,1,1,n aɪ n\n,4,3,d ɪ ç\n"
   expected = """
     Lesson 1 of 1
     =============
@@ -788,15 +730,13 @@ test "two phrases with no target part an excerpt in two" with scenarios {
 
     """
 
-  with_tool(() => {
-    expect run_on_with(phrases, ich_once, one_lesson) == CommandResult { stdout: expected }
-  })
+  expect run(role_csv, ich_once, heavy_lesson) == CommandResult { stdout: expected }
 }
 
 test "an ellipsis or a dash doesn't hide the sound before it" with scenarios {
   sounds = "ɪ ç… / d ɪ ç— / m ɪ ç!– / …ç iː / ɪ ç — t a / ɪ ç…t a / tʰ a ʰt"
-  phrases = "scene,seconds,effort,sounds\nA,4,3,{sounds}\n"
-  wanted = "target,lessons\nç,1\nç t,1\n"
+  role_csv = "scene,seconds,effort,sounds\nA,4,3,{sounds}\n"
+  targets_csv = "target,lessons\nç,1\nç t,1\n"
   expected = """
     Lesson 1 of 1
     =============
@@ -820,20 +760,16 @@ test "an ellipsis or a dash doesn't hide the sound before it" with scenarios {
 
     """
 
-  with_tool(() => {
-    expect run_on_with(phrases, wanted, one_lesson) == CommandResult { stdout: expected }
-  })
+  expect run(role_csv, targets_csv, heavy_lesson) == CommandResult { stdout: expected }
 }
 
 test "a tilde or a raised letter after a stray space is refused in either file" with scenarios {
   problem = "has a stray accent, ˑ or raised letter, which has to touch its sound"
-  with_tool(() => {
-    nasal = "scene,seconds,effort,sounds\nA,4,3,b ɔ\u{303}\n,4,3,m ɔ \u{303}\n"
-    expect run_on_with(nasal, "target,lessons\nɔ,1\n", one_lesson)
-      == refusal("role.csv: row 3: \"sounds\" {problem}")
+  nasal = "scene,seconds,effort,sounds\nA,4,3,b ɔ\u{303}\n,4,3,m ɔ \u{303}\n"
+  expect run(nasal, "target,lessons\nɔ,1\n", heavy_lesson)
+    == refusal("role.csv: row 3: \"sounds\" {problem}")
 
-    soft = "scene,seconds,effort,sounds\nA,4,3,m a tʲ\n"
-    expect run_on_with(soft, "target,lessons\na,1\nt ʲ,1\n", one_lesson)
-      == refusal("targets.csv: row 3: \"target\" {problem}")
-  })
+  soft = "scene,seconds,effort,sounds\nA,4,3,m a tʲ\n"
+  expect run(soft, "target,lessons\na,1\nt ʲ,1\n", heavy_lesson)
+    == refusal("targets.csv: row 3: \"target\" {problem}")
 }
