@@ -1,6 +1,9 @@
-// These tests run the real main on a simulated machine.
+// These tests run the real main on a simulated machine. The first spells out a whole report. The
+// others show the lines that they're about, and keep any whole report in reports/.
 import server/scenarios { CommandResult, run_command }
 import ./samples { joined_rows_message }
+
+const reports = embed "reports/"
 
 const aria = """
   scene,bar,seconds,effort,sounds,words
@@ -31,6 +34,12 @@ fn run(
   })
 
   outcome
+}
+
+// A run that succeeds, and prints exactly this file of reports/.
+fn report(file: Str) -> CommandResult {
+  (_, contents) = reports.first_where(((name, _)) => name == file) else panic("it's in reports/")
+  CommandResult { stdout: contents.utf8() else panic("a report is UTF-8") }
 }
 
 fn refusal(message: Str) -> CommandResult {
@@ -154,29 +163,11 @@ test "a final sound is counted and marked only where a word ends" with scenarios
     t,Final,1
     """
 
-  expected = """
-    Lesson 1 of 1
-    =============
-    Singing time 0:04 of 1:00, effort 1 of 9
-    Targets: [t] (final) ×5
-    Different targets per excerpt: 1.0
-
-    1. A (row 2)
-       0:04, effort 1. Targets: [t] (final) ×5
-           t oː [t] / ˈr ɛ t.ə [t]! / ˈʃ a t.t ə n / ɪ s [t]‿ɛ s / ɡ u: [t] | m ʊ t ɐ / m ɪ [t]
-
-
-    Summary
-    =======
-    Target       Asked  Given  Times sung  In lessons
-    [t] (final)      1      1           5  1
-
-
-    Every target is in as many lessons as requested.
-
-    """
-
-  expect run(role_csv, targets_csv) == CommandResult { stdout: expected }
+  outcome = run(role_csv, targets_csv)
+  expect outcome.stdout.contains(
+    "t oː [t] / ˈr ɛ t.ə [t]! / ˈʃ a t.t ə n / ɪ s [t]‿ɛ s / ɡ u: [t] | m ʊ t ɐ / m ɪ [t]"
+  )
+  expect outcome == report("final_sound.txt")
 }
 
 test "the same symbols in different places are different targets" with scenarios {
@@ -195,34 +186,10 @@ test "the same symbols in different places are different targets" with scenarios
     s t,initial,1
     """
 
-  expected = """
-    Lesson 1 of 1
-    =============
-    Singing time 0:04 of 1:00, effort 1 of 9
-    Targets: [oː] (initial) ×2, [oː] (final) ×1, [oː] ×3, [s t] (across) ×1, [s t] (medial) ×1, [s t] (initial) ×1
-    Different targets per excerpt: 6.0
-
-    1. A (row 2)
-       0:04, effort 1. Targets: [oː] (initial) ×2, [oː] (final) ×1, [oː] ×3, [s t] (across) ×1, [s t] (medial) ×1, [s t] (initial) ×1
-           [oː] / d a [s / t] [oː] ɐ / ɪ s t / ˈl ɪ [s t] ɪ ç ‖ ˈ[oː] n ə / [s t] iː l
-
-
-    Summary
-    =======
-    Target           Asked  Given  Times sung  In lessons
-    [oː] (initial)       1      1           2  1
-    [oː] (final)         1      1           1  1
-    [oː]                 1      1           3  1
-    [s t] (across)       1      1           1  1
-    [s t] (medial)       1      1           1  1
-    [s t] (initial)      1      1           1  1
-
-
-    Every target is in as many lessons as requested.
-
-    """
-
-  expect run(role_csv, targets_csv) == CommandResult { stdout: expected }
+  outcome = run(role_csv, targets_csv)
+  expect outcome.stdout.contains("[oː] (initial) ×2, [oː] (final) ×1, [oː] ×3")
+  expect outcome.stdout.contains("[s t] (across) ×1, [s t] (medial) ×1, [s t] (initial) ×1")
+  expect outcome == report("several_places.txt")
 }
 
 test "a single symbol can't be across words" with scenarios {
@@ -286,47 +253,10 @@ test "a group is one target, and the summary has a row for each member" with sce
     final stops,k,final,2
     """
 
-  expected = """
-    Lesson 1 of 2
-    =============
-    Singing time 0:04 of 1:00, effort 5 of 9
-    Targets: \{final stops} ×1
-    Different targets per excerpt: 1.0
-
-    1. C (row 4)
-       0:04, effort 5. Targets: \{final stops} ×1
-           m ɪ [t] / ˈiː r ə m
-
-
-    Lesson 2 of 2
-    =============
-    Singing time 0:04 of 1:00, effort 5 of 9
-    Targets: \{final stops} ×3, [r] (initial) ×1
-    Different targets per excerpt: 2.0
-
-    1. B (row 3)
-       0:04, effort 5. Targets: \{final stops} ×3, [r] (initial) ×1
-           [r] aʊ [p] / ʊ n [t] / t oː [t]
-
-
-    Summary
-    =======
-    Target         Asked  Given  Times sung  In lessons
-    \{final stops}      2      2           4  1 2
-      [p] (final)      -      1           1  2
-      [t] (final)      -      2           3  1 2
-      [k] (final)      -      0           0  none
-    [r] (initial)      2      1           1  2
-
-
-    Short
-    =====
-    [r] (initial) is in 1 of 2 lessons. The role has it in only 1 phrase.
-
-    """
-
-  expect run(role_csv, targets_csv, "--lessons 2 --minutes 1 --effort 9")
-    == CommandResult { stdout: expected }
+  outcome = run(role_csv, targets_csv, "--lessons 2 --minutes 1 --effort 9")
+  expect outcome.stdout.contains("\{final stops}      2      2           4  1 2")
+  expect outcome.stdout.contains("  [k] (final)      -      0           0  none")
+  expect outcome == report("group.txt")
 }
 
 test "a member counts for each group that it's in, and by itself" with scenarios {
@@ -346,37 +276,9 @@ test "a member counts for each group that it's in, and by itself" with scenarios
     ,ç,,1
     """
 
-  expected = """
-    Lesson 1 of 1
-    =============
-    Singing time 0:04 of 1:00, effort 1 of 9
-    Targets: \{ich} ×3, \{edges} ×2, [ç] ×2
-    Different targets per excerpt: 3.0
-
-    1. A (row 2)
-       0:04, effort 1. Targets: \{ich} ×3, \{edges} ×2, [ç] ×2
-           ɪ [ç] / n ɪ [ç t] / [oː]
-
-
-    Summary
-    =======
-    Target            Asked  Given  Times sung  In lessons
-    \{ich}                 1      1           3  1
-      [ç]                 -      1           2  1
-      [ç] (final)         -      1           1  1
-      [ç t]               -      1           1  1
-    \{edges}               1      1           2  1
-      [oː] (initial)      -      1           1  1
-      [o:] (final)        -      1           1  1
-      [ç] (final)         -      1           1  1
-    [ç]                   1      1           2  1
-
-
-    Every target is in as many lessons as requested.
-
-    """
-
-  expect run(role_csv, targets_csv) == CommandResult { stdout: expected }
+  outcome = run(role_csv, targets_csv)
+  expect outcome.stdout.contains("Targets: \{ich} ×3, \{edges} ×2, [ç] ×2")
+  expect outcome == report("shared_members.txt")
 }
 
 test "a group that the role never has is short, and so are targets out of place" with scenarios {
@@ -396,203 +298,57 @@ test "a group that the role never has is short, and so are targets out of place"
     ,x,final,1
     """
 
-  expected = """
-    Lesson 1 of 1
-    =============
-    Singing time 0:04 of 1:00, effort 1 of 9
-    Targets: [a] ×1
-    Different targets per excerpt: 1.0
-
-    1. A (row 2)
-       0:04, effort 1. Targets: [a] ×1
-           [a] / ʃtaɪn
-
-
-    Summary
-    =======
-    Target           Asked  Given  Times sung  In lessons
-    [a]                  1      1           1  1
-    [ʃ t] (initial)      1      0           0  none
-    [t aɪ] (medial)      1      0           0  none
-    \{liquids}            1      0           0  none
-      [l]                -      0           0  none
-      [r] (final)        -      0           0  none
-    [x] (final)          1      0           0  none
-
-
-    Short
-    =====
-    [ʃ t] (initial) is in 0 of 1 lesson. The role never has it. Its symbols are in row 3, but not in that place.
-    [t aɪ] (medial) is in 0 of 1 lesson. The role never has it. Its letters are in row 2, but not as these whole symbols.
-    \{liquids} is in 0 of 1 lesson. The role never has it. Its symbols are in row 3, but not in that place.
-    [x] (final) is in 0 of 1 lesson. The role never has it.
-
-    """
-
-  expect run(role_csv, targets_csv) == CommandResult { stdout: expected }
+  outcome = run(role_csv, targets_csv)
+  expect outcome.stdout.contains("\{liquids} is in 0 of 1 lesson. The role never has it.")
+  expect outcome.stdout.contains("[ʃ t] (initial) is in 0 of 1 lesson. The role never has it.")
+  expect outcome == report("absent_group.txt")
 }
 
 test "each excerpt is followed by its rest, and the lesson's time has both" with scenarios {
   role_csv = "scene,seconds,effort,sounds\nA,4,3,ɪ ç\nB,8,5,d ɔ x / n ɪ ç t\n"
   targets_csv = "target,lessons\nç,1\nx,1\n"
   options = "--lessons 1 --minutes 2 --effort 20 --rest 2"
-  expected = """
-    Lesson 1 of 1
-    =============
-    Time 0:28 of 2:00 with 0:16 of rest, effort 8 of 20
-    Targets: [ç] ×2, [x] ×1
-    Different targets per excerpt: 1.5
-
-    1. A (row 2)
-       0:04, effort 3. Targets: [ç] ×1
-           ɪ [ç]
-       Rest 0:06
-
-    2. B (row 3)
-       0:08, effort 5. Targets: [ç] ×1, [x] ×1
-           d ɔ [x] / n ɪ [ç] t
-       Rest 0:10
-
-
-    Summary
-    =======
-    Target  Asked  Given  Times sung  In lessons
-    [ç]         1      1           2  1
-    [x]         1      1           1  1
-
-
-    Every target is in as many lessons as requested.
-
-    """
-
-  expect run(role_csv, targets_csv, options) == CommandResult { stdout: expected }
+  outcome = run(role_csv, targets_csv, options)
+  expect outcome.stdout.contains("Time 0:28 of 2:00 with 0:16 of rest")
+  expect outcome.stdout.contains("Rest 0:06")
+  expect outcome.stdout.contains("Rest 0:10")
+  expect outcome == report("rests.txt")
 }
 
 test "joined phrases have one rest, which doesn't count toward --longest" with scenarios {
   role_csv = "scene,seconds,effort,words,sounds\nA,4,1,ich,ɪ ç\n,5,3,dich nicht,d ɪ ç / n ɪ ç t\n"
   options = "--lessons 1 --minutes 2 --effort 20 --longest 9 --rest 1.5"
-  expected = """
-    Lesson 1 of 1
-    =============
-    Time 0:15 of 2:00 with 0:06 of rest, effort 4 of 20
-    Targets: [ç] ×3
-    Different targets per excerpt: 1.0
-
-    1. A (rows 2-3)
-       0:09, effort 4. Targets: [ç] ×3
-         ich
-           ɪ [ç]
-         dich nicht
-           d ɪ [ç] / n ɪ [ç] t
-       Rest 0:06
-
-
-    Summary
-    =======
-    Target  Asked  Given  Times sung  In lessons
-    [ç]         1      1           3  1
-
-
-    Every target is in as many lessons as requested.
-
-    """
-
-  expect run(role_csv, ich_once, options) == CommandResult { stdout: expected }
+  outcome = run(role_csv, ich_once, options)
+  expect outcome.stdout.contains("1. A (rows 2-3)")
+  expect outcome.stdout.contains("Rest 0:06")
+  expect outcome == report("joined_rest.txt")
 }
 
 test "an excerpt of effort 0 has no rest, and an empty lesson has no time" with scenarios {
   role_csv = "scene,seconds,effort,sounds\nA,3,0,m ɪ ç\n"
   options = "--lessons 2 --minutes 1 --effort 9 --rest 5"
-  expected = """
-    Lesson 1 of 2
-    =============
-    Time 0:03 of 1:00 with 0:00 of rest, effort 0 of 9
-    Targets: [ç] ×1
-    Different targets per excerpt: 1.0
-
-    1. A (row 2)
-       0:03, effort 0. Targets: [ç] ×1
-           m ɪ [ç]
-
-
-    Lesson 2 of 2
-    =============
-    No passage with a target is left that fits.
-
-
-    Summary
-    =======
-    Target  Asked  Given  Times sung  In lessons
-    [ç]         1      1           1  1
-
-
-    Every target is in as many lessons as requested.
-
-    """
-
-  expect run(role_csv, ich_once, options) == CommandResult { stdout: expected }
+  outcome = run(role_csv, ich_once, options)
+  expect outcome.stdout.contains("m ɪ [ç]\n\n")
+  expect outcome.stdout.contains("=\nNo passage with a target is left that fits.")
+  expect outcome == report("no_effort.txt")
 }
 
 test "a rest isn't rounded" with scenarios {
   role_csv = "scene,seconds,effort,sounds\nA,4.5,5,l ɪ ç t\n"
   options = "--lessons 1 --minutes 5 --effort 9 --rest 12.125"
-  expected = """
-    Lesson 1 of 1
-    =============
-    Time 1:05.125 of 5:00 with 1:00.625 of rest, effort 5 of 9
-    Targets: [ç] ×1
-    Different targets per excerpt: 1.0
-
-    1. A (row 2)
-       0:04.5, effort 5. Targets: [ç] ×1
-           l ɪ [ç] t
-       Rest 1:00.625
-
-
-    Summary
-    =======
-    Target  Asked  Given  Times sung  In lessons
-    [ç]         1      1           1  1
-
-
-    Every target is in as many lessons as requested.
-
-    """
-
-  expect run(role_csv, ich_once, options) == CommandResult { stdout: expected }
+  outcome = run(role_csv, ich_once, options)
+  expect outcome.stdout.contains("Time 1:05.125 of 5:00")
+  expect outcome.stdout.contains("Rest 1:00.625")
+  expect outcome == report("exact_rest.txt")
 }
 
 test "a rest doesn't make an excerpt less dense" with scenarios {
   role_csv = "scene,seconds,effort,sounds\nA,2,5,ɪ ç\nB,6,0,d ɪ ç\n"
   options = "--lessons 1 --minutes 2 --effort 20 --rest 3"
-  expected = """
-    Lesson 1 of 1
-    =============
-    Time 0:23 of 2:00 with 0:15 of rest, effort 5 of 20
-    Targets: [ç] ×2
-    Different targets per excerpt: 1.0
-
-    1. B (row 3)
-       0:06, effort 0. Targets: [ç] ×1
-           d ɪ [ç]
-
-    2. A (row 2)
-       0:02, effort 5. Targets: [ç] ×1
-           ɪ [ç]
-       Rest 0:15
-
-
-    Summary
-    =======
-    Target  Asked  Given  Times sung  In lessons
-    [ç]         1      1           2  1
-
-
-    Every target is in as many lessons as requested.
-
-    """
-
-  expect run(role_csv, ich_once, options) == CommandResult { stdout: expected }
+  outcome = run(role_csv, ich_once, options)
+  expect outcome.stdout.contains("1. B (row 3)")
+  expect outcome.stdout.contains("2. A (row 2)")
+  expect outcome == report("density_with_rest.txt")
 }
 
 test "--rest is refused unless it has one number above 0" with scenarios {
@@ -671,96 +427,30 @@ test "other cells of several lines are read" with scenarios {
     """
 
   targets_csv = "target,lessons,note\nç,1,\"worst in bars\n12, 14\"\n"
-  expected = """
-    Lesson 1 of 1
-    =============
-    Singing time 0:09 of 1:00, effort 7 of 20
-    Targets: [ç] ×4
-    Different targets per excerpt: 1.0
-
-    1. A (rows 2-4)
-       0:09, effort 7. Targets: [ç] ×4
-         Ich, ich nicht
-           ɪ [ç] / ɪ [ç] / n ɪ [ç] t
-         ja
-           j aː
-         dich
-           d ɪ [ç]
-
-
-    Summary
-    =======
-    Target  Asked  Given  Times sung  In lessons
-    [ç]         1      1           4  1
-
-
-    Every target is in as many lessons as requested.
-
-    """
-
-  expect run(role_csv, targets_csv, heavy_lesson) == CommandResult { stdout: expected }
+  outcome = run(role_csv, targets_csv, heavy_lesson)
+  expect outcome.stdout.contains("1. A (rows 2-4)")
+  expect outcome.stdout.contains("Ich, ich nicht")
+  expect outcome == report("cells_of_several_lines.txt")
 }
 
 test "two phrases with no target part an excerpt in two" with scenarios {
   role_csv =
     "scene,seconds,effort,sounds\nA,4,3,ɪ ç / n ɪ ç t\n,1,1,j aː\n,1,1,n aɪ n\n,4,3,d ɪ ç\n"
-  expected = """
-    Lesson 1 of 1
-    =============
-    Singing time 0:08 of 1:00, effort 6 of 20
-    Targets: [ç] ×3
-    Different targets per excerpt: 1.0
-
-    1. A (row 5)
-       0:04, effort 3. Targets: [ç] ×1
-           d ɪ [ç]
-
-    2. A (row 2)
-       0:04, effort 3. Targets: [ç] ×2
-           ɪ [ç] / n ɪ [ç] t
-
-
-    Summary
-    =======
-    Target  Asked  Given  Times sung  In lessons
-    [ç]         1      1           3  1
-
-
-    Every target is in as many lessons as requested.
-
-    """
-
-  expect run(role_csv, ich_once, heavy_lesson) == CommandResult { stdout: expected }
+  outcome = run(role_csv, ich_once, heavy_lesson)
+  expect outcome.stdout.contains("1. A (row 5)")
+  expect outcome.stdout.contains("2. A (row 2)")
+  expect outcome == report("parted_excerpt.txt")
 }
 
 test "an ellipsis or a dash doesn't hide the sound before it" with scenarios {
   sounds = "ɪ ç… / d ɪ ç— / m ɪ ç!– / …ç iː / ɪ ç — t a / ɪ ç…t a / tʰ a ʰt"
   role_csv = "scene,seconds,effort,sounds\nA,4,3,{sounds}\n"
   targets_csv = "target,lessons\nç,1\nç t,1\n"
-  expected = """
-    Lesson 1 of 1
-    =============
-    Singing time 0:04 of 1:00, effort 3 of 20
-    Targets: [ç] ×6, [ç t] ×1
-    Different targets per excerpt: 2.0
-
-    1. A (row 2)
-       0:04, effort 3. Targets: [ç] ×6, [ç t] ×1
-           ɪ [ç]… / d ɪ [ç]— / m ɪ [ç]!– / …[ç] iː / ɪ [ç] — t a / ɪ [ç…t] a / tʰ a ʰt
-
-
-    Summary
-    =======
-    Target  Asked  Given  Times sung  In lessons
-    [ç]         1      1           6  1
-    [ç t]       1      1           1  1
-
-
-    Every target is in as many lessons as requested.
-
-    """
-
-  expect run(role_csv, targets_csv, heavy_lesson) == CommandResult { stdout: expected }
+  outcome = run(role_csv, targets_csv, heavy_lesson)
+  expect outcome.stdout.contains(
+    "ɪ [ç]… / d ɪ [ç]— / m ɪ [ç]!– / …[ç] iː / ɪ [ç] — t a / ɪ [ç…t] a / tʰ a ʰt"
+  )
+  expect outcome == report("ellipses_and_dashes.txt")
 }
 
 test "a tilde or a raised letter after a stray space is refused in either file" with scenarios {
