@@ -46,6 +46,8 @@ fn refusal(message: Str) -> CommandResult {
   CommandResult { exit_code: 2, stderr: "diction: {message}\n" }
 }
 
+// Sheets and excerpts
+
 test "prints the sheets, the summary and the short targets" with scenarios {
   expected = """
     Lesson 1 of 2
@@ -98,6 +100,17 @@ test "there are six lessons by default, and one with nothing in it says so" with
   expect printed.ends_with("\nEvery target is in as many lessons as requested.\n")
 }
 
+test "two phrases with no target part an excerpt in two" with scenarios {
+  role_csv =
+    "scene,seconds,effort,sounds\nA,4,3,ɪ ç / n ɪ ç t\n,1,1,j aː\n,1,1,n aɪ n\n,4,3,d ɪ ç\n"
+  outcome = run(role_csv, ich_once, heavy_lesson)
+  expect outcome.stdout.contains("1. A (row 5)")
+  expect outcome.stdout.contains("2. A (row 2)")
+  expect outcome == report("parted_excerpt.txt")
+}
+
+// Options
+
 test "a wrong option is refused" with scenarios {
   expect run(aria, aria_targets, "--minutes 1,5 --effort 5")
     == refusal("--minutes has 2 values, but --lessons is 6")
@@ -107,27 +120,15 @@ test "a wrong option is refused" with scenarios {
     == refusal(`--effort has to be a whole number from 0 up, and not "x"`)
   expect run(aria, aria_targets, "--minutes 1 --effort 5 --longest 0")
     == refusal("--longest has to be a number above 0 with at most 3 decimals")
-  expect run(
-    aria,
-    aria_targets,
-    each("--minutes 1", "--minutes 1 --effort 5 --lessons 0"),
-  ).exit_code == 2
+  options = each("--minutes 1", "--minutes 1 --effort 5 --lessons 0")
+  expect run(aria, aria_targets, options).exit_code == 2
 }
 
-test "a mistake in a file names the file" with scenarios {
-  expect run(aria, aria_targets, "--minutes 1 --effort 5", operands: "x targets.csv")
-    == refusal("x: no such file or folder")
-  expect run(aria, aria_targets, "--minutes 1 --effort 5", operands: "targets.csv role.csv")
-    == refusal(`targets.csv: the first row has no heading "scene"`)
-}
-
-test "a length mark after a stray space is refused in either file" with scenarios {
-  problem = "has a symbol that begins with a length mark, which has to touch its sound"
-  options = "--minutes 1 --effort 9"
-  expect run(aria, "target,lessons\ne,1\ne :,1\n", options)
-    == refusal("targets.csv: row 3: \"target\" {problem}")
-  expect run("scene,seconds,effort,sounds\nA,4,1,z e ː\n", "target,lessons\ne,1\n", options)
-    == refusal("role.csv: row 2: \"sounds\" {problem}")
+test "--rest is refused unless it has one number above 0" with scenarios {
+  for value in [" 0", " 1,2", " -1", " 1.0005", " long", " 1e99", " -x", "=", ""] {
+    expect run(aria, aria_targets, "--lessons 2 --minutes 1 --effort 9 --rest{value}")
+      == refusal("--rest has to be a number above 0 with at most 3 decimals")
+  }
 }
 
 test "the largest numbers that can be read don't overflow" with scenarios {
@@ -138,6 +139,15 @@ test "the largest numbers that can be read don't overflow" with scenarios {
   outcome = run(role_csv, "target,lessons\na,{most}\nb,{most}", options)
   expect outcome.exit_code == 0
   expect outcome.stdout.contains("[a] is in 1 of {most.with_commas()} lessons.")
+}
+
+// Reading the files
+
+test "a mistake in a file names the file" with scenarios {
+  expect run(aria, aria_targets, "--minutes 1 --effort 5", operands: "x targets.csv")
+    == refusal("x: no such file or folder")
+  expect run(aria, aria_targets, "--minutes 1 --effort 5", operands: "targets.csv role.csv")
+    == refusal(`targets.csv: the first row has no heading "scene"`)
 }
 
 test "a damaged role is planned or refused" (position: u16, new_byte: u8?) with scenarios {
@@ -151,6 +161,96 @@ test "a damaged role is planned or refused" (position: u16, new_byte: u8?) with 
     expect outcome.exit_code == 2 and outcome.stdout == "" and outcome.stderr.contains("role.csv")
   }
 }
+
+test "ditto marks don't lose a member of a group" with scenarios {
+  role_csv = "scene,seconds,effort,sounds\nA,4,3,ʃ t a r k / ɪ s t / n ɪ ç t\n"
+  targets_csv = """
+    group,target,place,lessons,note
+    final stops,p,final,1,release it
+    final stops,k,final,,"
+    final stops,t,final,,"
+
+    """
+
+  expect run(role_csv, targets_csv, heavy_lesson)
+    == refusal("targets.csv: {joined_rows_message(3)}")
+}
+
+test "ditto marks don't hide a blank row" with scenarios {
+  with_commas = """
+    scene,seconds,effort,sounds,note
+    Duet,4,3,ɪ ç,often cut
+    ,4,3,d ɪ ç,"
+    ,,,,"
+    ,4,3,m ɪ ç,
+
+    """
+
+  with_tabs = """
+    scene\tseconds\teffort\tsounds\tnote
+    Duet\t4\t3\tɪ ç\t
+    \t\t\t\tPamina sings
+    \t\t\t\t"
+    \t\t\t\t"
+    \t4\t3\tm ɪ ç\t
+
+    """
+
+  (role_csv, row) = each((with_commas, 3), (with_tabs, 4))
+  expect run(role_csv, ich_once, heavy_lesson) == refusal("role.csv: {joined_rows_message(row)}")
+}
+
+test "other cells of several lines are read" with scenarios {
+  role_csv = """
+    scene,seconds,effort,words,sounds
+    A,4,3,"Ich, ich
+    nicht",ɪ ç / ɪ ç / n ɪ ç t
+    ,1,1,ja,j aː
+    ,4,3,dich,d ɪ ç
+
+    """
+
+  targets_csv = "target,lessons,note\nç,1,\"worst in bars\n12, 14\"\n"
+  outcome = run(role_csv, targets_csv, heavy_lesson)
+  expect outcome.stdout.contains("1. A (rows 2-4)")
+  expect outcome.stdout.contains("Ich, ich nicht")
+  expect outcome == report("cells_of_several_lines.txt")
+}
+
+// Symbols and marks
+
+test "an ellipsis or a dash doesn't hide the sound before it" with scenarios {
+  sounds = "ɪ ç… / d ɪ ç— / m ɪ ç!– / …ç iː / ɪ ç — t a / ɪ ç…t a / tʰ a ʰt"
+  role_csv = "scene,seconds,effort,sounds\nA,4,3,{sounds}\n"
+  targets_csv = "target,lessons\nç,1\nç t,1\n"
+  outcome = run(role_csv, targets_csv, heavy_lesson)
+  expect outcome.stdout.contains(
+    "ɪ [ç]… / d ɪ [ç]— / m ɪ [ç]!– / …[ç] iː / ɪ [ç] — t a / ɪ [ç…t] a / tʰ a ʰt"
+  )
+  expect outcome == report("ellipses_and_dashes.txt")
+}
+
+test "a length mark after a stray space is refused in either file" with scenarios {
+  problem = "has a symbol that begins with a length mark, which has to touch its sound"
+  options = "--minutes 1 --effort 9"
+  expect run(aria, "target,lessons\ne,1\ne :,1\n", options)
+    == refusal("targets.csv: row 3: \"target\" {problem}")
+  expect run("scene,seconds,effort,sounds\nA,4,1,z e ː\n", "target,lessons\ne,1\n", options)
+    == refusal("role.csv: row 2: \"sounds\" {problem}")
+}
+
+test "a tilde or a raised letter after a stray space is refused in either file" with scenarios {
+  problem = "has a stray accent, ˑ or raised letter, which has to touch its sound"
+  nasal = "scene,seconds,effort,sounds\nA,4,3,b ɔ\u{303}\n,4,3,m ɔ \u{303}\n"
+  expect run(nasal, "target,lessons\nɔ,1\n", heavy_lesson)
+    == refusal("role.csv: row 3: \"sounds\" {problem}")
+
+  soft = "scene,seconds,effort,sounds\nA,4,3,m a tʲ\n"
+  expect run(soft, "target,lessons\na,1\nt ʲ,1\n", heavy_lesson)
+    == refusal("targets.csv: row 3: \"target\" {problem}")
+}
+
+// Places in a word
 
 test "a final sound is counted and marked only where a word ends" with scenarios {
   role_csv = """
@@ -192,6 +292,19 @@ test "the same symbols in different places are different targets" with scenarios
   expect outcome == report("several_places.txt")
 }
 
+test "the reasons and hints go by a target's place" with scenarios {
+  role_csv =
+    "scene,seconds,effort,sounds\nA,4,1,a / ʃtaɪn\nB,4,1,h ɛ r ʃ t / n uː n\nC,4,1,ʃ t / a n\n"
+  targets_csv = "target,place,lessons\nʃ t,medial,1\nt aɪ,medial,1\nx,final,1\nn,initial,2\n"
+  expect run(role_csv, targets_csv).stdout.ends_with("""
+    [ʃ t] (medial) is in 0 of 1 lesson. The role never has it. Its symbols are in row 3, but not in that place.
+    [t aɪ] (medial) is in 0 of 1 lesson. The role never has it. Its letters are in row 2, but not as these whole symbols.
+    [x] (final) is in 0 of 1 lesson. The role never has it.
+    [n] (initial) is in 1 of 2 lessons. The role has it in only 1 phrase.
+
+    """)
+}
+
 test "a single symbol can't be across words" with scenarios {
   expect run(mit_dir, "target,place,lessons\nt,across,1\n")
     == refusal(`targets.csv: row 2: "place" can't be across for a single symbol`)
@@ -208,34 +321,7 @@ test "a place is refused unless some phrase has a word break" with scenarios {
   }
 }
 
-test "the reasons and hints go by a target's place" with scenarios {
-  role_csv =
-    "scene,seconds,effort,sounds\nA,4,1,a / ʃtaɪn\nB,4,1,h ɛ r ʃ t / n uː n\nC,4,1,ʃ t / a n\n"
-  targets_csv = "target,place,lessons\nʃ t,medial,1\nt aɪ,medial,1\nx,final,1\nn,initial,2\n"
-  expect run(role_csv, targets_csv).stdout.ends_with("""
-    [ʃ t] (medial) is in 0 of 1 lesson. The role never has it. Its symbols are in row 3, but not in that place.
-    [t aɪ] (medial) is in 0 of 1 lesson. The role never has it. Its letters are in row 2, but not as these whole symbols.
-    [x] (final) is in 0 of 1 lesson. The role never has it.
-    [n] (initial) is in 1 of 2 lessons. The role has it in only 1 phrase.
-
-    """)
-}
-
-test "a group whose rows disagree about lessons is refused" with scenarios {
-  problem = `"lessons" has to be empty, or 1 as in the first row of {stops}`
-  expect run(mit_dir, "group,target,lessons\nstops,t,1\nstops,d,2\n")
-    == refusal("targets.csv: row 3: {problem}")
-}
-
-test "a group's hint names the first row that fits any member" with scenarios {
-  role_csv = "scene,seconds,effort,sounds\nA,4,1,pa / xa\nB,4,1,a t a ka\nC,4,1,a l a\n"
-  targets_csv = "group,target,place,lessons\nA,p,,1\nA,l,final,\nA,t,final,\nB,k,,1\nB,x,,\n"
-  expect run(role_csv, targets_csv).stdout.ends_with("""
-    \{A} is in 0 of 1 lesson. The role never has it. Its symbols are in row 3, but not in that place.
-    \{B} is in 0 of 1 lesson. The role never has it. Its letters are in row 2, but not as these whole symbols.
-
-    """)
-}
+// Groups
 
 test "a group is one target, and the summary has a row for each member" with scenarios {
   role_csv = """
@@ -304,6 +390,24 @@ test "a group that the role never has is short, and so are targets out of place"
   expect outcome == report("absent_group.txt")
 }
 
+test "a group's hint names the first row that fits any member" with scenarios {
+  role_csv = "scene,seconds,effort,sounds\nA,4,1,pa / xa\nB,4,1,a t a ka\nC,4,1,a l a\n"
+  targets_csv = "group,target,place,lessons\nA,p,,1\nA,l,final,\nA,t,final,\nB,k,,1\nB,x,,\n"
+  expect run(role_csv, targets_csv).stdout.ends_with("""
+    \{A} is in 0 of 1 lesson. The role never has it. Its symbols are in row 3, but not in that place.
+    \{B} is in 0 of 1 lesson. The role never has it. Its letters are in row 2, but not as these whole symbols.
+
+    """)
+}
+
+test "a group whose rows disagree about lessons is refused" with scenarios {
+  problem = `"lessons" has to be empty, or 1 as in the first row of {stops}`
+  expect run(mit_dir, "group,target,lessons\nstops,t,1\nstops,d,2\n")
+    == refusal("targets.csv: row 3: {problem}")
+}
+
+// Rests
+
 test "each excerpt is followed by its rest, and the lesson's time has both" with scenarios {
   role_csv = "scene,seconds,effort,sounds\nA,4,3,ɪ ç\nB,8,5,d ɔ x / n ɪ ç t\n"
   targets_csv = "target,lessons\nç,1\nx,1\n"
@@ -351,13 +455,6 @@ test "a rest doesn't make an excerpt less dense" with scenarios {
   expect outcome == report("density_with_rest.txt")
 }
 
-test "--rest is refused unless it has one number above 0" with scenarios {
-  for value in [" 0", " 1,2", " -1", " 1.0005", " long", " 1e99", " -x", "=", ""] {
-    expect run(aria, aria_targets, "--lessons 2 --minutes 1 --effort 9 --rest{value}")
-      == refusal("--rest has to be a number above 0 with at most 3 decimals")
-  }
-}
-
 test "a lesson's last rest has to fit it too" with scenarios {
   role_csv = "scene,seconds,effort,sounds\nA,4,1,ɪ ç\n"
   expect run(role_csv, ich_once, "{light_lesson} --rest 56").stdout
@@ -376,90 +473,4 @@ test "a phrase is left out if its rest is too long to count" with scenarios {
   expect outcome.stdout.contains(
     "1 of 2 lessons. The role has it in 3 phrases, but no more can fit"
   )
-}
-
-test "ditto marks don't lose a member of a group" with scenarios {
-  role_csv = "scene,seconds,effort,sounds\nA,4,3,ʃ t a r k / ɪ s t / n ɪ ç t\n"
-  targets_csv = """
-    group,target,place,lessons,note
-    final stops,p,final,1,release it
-    final stops,k,final,,"
-    final stops,t,final,,"
-
-    """
-
-  expect run(role_csv, targets_csv, heavy_lesson)
-    == refusal("targets.csv: {joined_rows_message(3)}")
-}
-
-test "ditto marks don't hide a blank row" with scenarios {
-  with_commas = """
-    scene,seconds,effort,sounds,note
-    Duet,4,3,ɪ ç,often cut
-    ,4,3,d ɪ ç,"
-    ,,,,"
-    ,4,3,m ɪ ç,
-
-    """
-
-  with_tabs = """
-    scene\tseconds\teffort\tsounds\tnote
-    Duet\t4\t3\tɪ ç\t
-    \t\t\t\tPamina sings
-    \t\t\t\t"
-    \t\t\t\t"
-    \t4\t3\tm ɪ ç\t
-
-    """
-
-  (role_csv, row) = each((with_commas, 3), (with_tabs, 4))
-  expect run(role_csv, ich_once, heavy_lesson) == refusal("role.csv: {joined_rows_message(row)}")
-}
-
-test "other cells of several lines are read" with scenarios {
-  role_csv = """
-    scene,seconds,effort,words,sounds
-    A,4,3,"Ich, ich
-    nicht",ɪ ç / ɪ ç / n ɪ ç t
-    ,1,1,ja,j aː
-    ,4,3,dich,d ɪ ç
-
-    """
-
-  targets_csv = "target,lessons,note\nç,1,\"worst in bars\n12, 14\"\n"
-  outcome = run(role_csv, targets_csv, heavy_lesson)
-  expect outcome.stdout.contains("1. A (rows 2-4)")
-  expect outcome.stdout.contains("Ich, ich nicht")
-  expect outcome == report("cells_of_several_lines.txt")
-}
-
-test "two phrases with no target part an excerpt in two" with scenarios {
-  role_csv =
-    "scene,seconds,effort,sounds\nA,4,3,ɪ ç / n ɪ ç t\n,1,1,j aː\n,1,1,n aɪ n\n,4,3,d ɪ ç\n"
-  outcome = run(role_csv, ich_once, heavy_lesson)
-  expect outcome.stdout.contains("1. A (row 5)")
-  expect outcome.stdout.contains("2. A (row 2)")
-  expect outcome == report("parted_excerpt.txt")
-}
-
-test "an ellipsis or a dash doesn't hide the sound before it" with scenarios {
-  sounds = "ɪ ç… / d ɪ ç— / m ɪ ç!– / …ç iː / ɪ ç — t a / ɪ ç…t a / tʰ a ʰt"
-  role_csv = "scene,seconds,effort,sounds\nA,4,3,{sounds}\n"
-  targets_csv = "target,lessons\nç,1\nç t,1\n"
-  outcome = run(role_csv, targets_csv, heavy_lesson)
-  expect outcome.stdout.contains(
-    "ɪ [ç]… / d ɪ [ç]— / m ɪ [ç]!– / …[ç] iː / ɪ [ç] — t a / ɪ [ç…t] a / tʰ a ʰt"
-  )
-  expect outcome == report("ellipses_and_dashes.txt")
-}
-
-test "a tilde or a raised letter after a stray space is refused in either file" with scenarios {
-  problem = "has a stray accent, ˑ or raised letter, which has to touch its sound"
-  nasal = "scene,seconds,effort,sounds\nA,4,3,b ɔ\u{303}\n,4,3,m ɔ \u{303}\n"
-  expect run(nasal, "target,lessons\nɔ,1\n", heavy_lesson)
-    == refusal("role.csv: row 3: \"sounds\" {problem}")
-
-  soft = "scene,seconds,effort,sounds\nA,4,3,m a tʲ\n"
-  expect run(soft, "target,lessons\na,1\nt ʲ,1\n", heavy_lesson)
-    == refusal("targets.csv: row 3: \"target\" {problem}")
 }
