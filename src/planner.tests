@@ -188,16 +188,21 @@ fn World.allows(self, lessons: [List<Int>], order: [Size]) -> Bool {
   every place, lesson in order { @fits(lessons[lesson], place) }
 }
 
-const empty_average = 99.0
+fn World.different_targets(self, excerpt: Excerpt) -> Int {
+  @wanted.count(target => @lines[excerpt.first..excerpt.end].any(line => line.has(target)))
+}
 
-// An empty lesson ranks just after the least crowded of those that follow it.
-fn ranked(averages: [F64]) -> List<(F64, Bool)> {
+// An empty lesson has no average.
+fn World.average_targets(self, lesson: [Excerpt]) -> F64? {
+  if lesson.is_empty() { return none }
+  F64(lesson.sum(excerpt => @different_targets(excerpt))) / F64(lesson.size)
+}
+
+// An empty lesson ranks just after the least crowded of those that follow it, or else last.
+fn ranked(averages: [F64?]) -> List<(F64, Bool)> {
   List.filled_by(averages.size, at => {
-    if averages[at] == empty_average {
-      (averages[at..].sorted()[0], true)
-    } else {
-      (averages[at], false)
-    }
+    if averages[at] is some(average) { return (average, false) }
+    (averages[at..].filter_map(later => later).min() else F64.infinity(), true)
   })
 }
 
@@ -206,24 +211,21 @@ test "excerpts are compact, and go from isolated to crowded" (seed: u32, is_larg
   world = if is_large { large_world(seed, has_rests) } else { small_world(seed, has_rests) }
   brief = world.brief()
   course = plan(brief).course
-  var averages = List<F64>()
   for lesson in course.lessons {
-    var counts = List<Int>()
     for excerpt in lesson {
       lines = world.lines[excerpt.first..excerpt.end]
       for edge in [0, lines.size - 1] { expect world.wanted.any(target => lines[edge].has(target)) }
       expect not lines[1..].any(line => line.is_after_break)
-      counts.push(world.wanted.count(target => lines.any(line => line.has(target))))
     }
 
-    expect counts.is_sorted()
-    averages.push(
-      if counts.is_empty() { empty_average } else { F64(counts.sum()) / F64(counts.size) }
-    )
+    expect lesson.map(excerpt => world.different_targets(excerpt)).is_sorted()
   }
 
+  // With equal limits, the averages never fall, and the empty lessons go last.
+  averages = course.lessons.map(lesson => world.average_targets(lesson))
   if world.limits.all(each => each == world.limits[0]) {
-    for at in 1..averages.size { expect averages[at - 1] <= averages[at] }
+    sung = averages.filter_map(average => average)
+    expect sung.is_sorted() and averages[sung.size..].all(average => average is none)
   }
 
   // Whatever the limits, no other order that fits them would bring an easier lesson earlier.
@@ -281,17 +283,9 @@ test "no plan leaves fewer lessons empty" (seed: u32, is_sparse: Bool) {
   expect filled == world.most_lessons_filled()
 }
 
-fn World.average_targets(self, lesson: [Excerpt]) -> F64 {
-  different = lesson.sum(excerpt => @wanted.count(target => {
-    @lines[excerpt.first..excerpt.end].any(line => line.has(target))
-  }))
-
-  F64(different) / F64(lesson.size)
-}
-
 // Whether the singer ever goes from one lesson to an easier one, in this order of them.
 fn World.dips(self, lessons: [List<Excerpt>], order: [Size]) -> Bool {
-  averages = order.filter(at => not lessons[at].is_empty()).map(at => @average_targets(lessons[at]))
+  averages = order.filter_map(at => @average_targets(lessons[at]))
   any at in 1..averages.size { averages[at] < averages[at - 1] }
 }
 
