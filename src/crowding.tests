@@ -18,7 +18,7 @@ test "a lesson's excerpts go from few targets to many, and then from sparse to d
   expect ordered([0, 0, 0], [limit(9, 9)]) == [[2, 1, 0]]
 }
 
-test "lessons go the same way, and an empty one goes last" {
+test "lessons go from isolated to crowded, then from sparse to dense, and an empty one goes last" {
   expect ordered([0, 2, 3], List.filled(4, limit(9, 9))) == [[2], [1], [0], []]
 }
 

@@ -200,7 +200,7 @@ test "ditto marks don't hide a blank row" with scenarios {
   expect run(role_csv, ich_once, heavy_lesson) == refusal("role.csv: {joined_rows_message(row)}")
 }
 
-test "other cells of several lines are read" with scenarios {
+test "a cell of several lines is read if it couldn't be rows" with scenarios {
   role_csv = """
     scene,seconds,effort,words,sounds
     A,4,3,"Ich, ich

@@ -177,7 +177,7 @@ test "a small role gets the best coverage there is, and true supplies" (seed: u3
   expect Set.of(world.outcomes_by_lesson()) == Set.of(outcomes)
 }
 
-test "so does a role of up to twelve phrases in up to six lessons" (seed: u32) {
+test "up to twelve phrases in up to six lessons get the best coverage there is" (seed: u32) {
   set_time_limit(120s)
   world = large_world(seed, each(false, true))
   expect_best_coverage(world, world.outcomes_by_lesson())

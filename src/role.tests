@@ -24,7 +24,7 @@ test "a line break inside a cell doesn't break the run" {
   expect read(headings + "A,1,1,\"a\nb\"\n,1,1,a")[1].follows_on
 }
 
-test "a mistake says where it is" {
+test "a mistake in the role says where it is" {
   expect mistake_in("", read) == `the first row has no heading "scene"`
   expect mistake_in("scene,seconds,sounds\n", read) == `the first row has no heading "effort"`
   expect mistake_in(headings, read) == "there are no phrases"

@@ -97,7 +97,7 @@ fn is_read(cell: Str, at: Size, separator: Str) -> Bool {
   numbers == [2, 3]
 }
 
-test "a real cell is only refused if it could end its own row and start another" {
+test "a real cell's first and last lines are refused just when they could end and start a row" {
   separator = each(",", ";", "\t")
   line_break = each("\n", "\r\n", "\nja\n", "\n\n")
   (at, on_first, on_last) = (each(0..4), each(0..5), each(0..5))
@@ -105,7 +105,7 @@ test "a real cell is only refused if it could end its own row and start another"
   expect is_read(cell, at, separator) == (on_first < 3 - at or on_last < at)
 }
 
-test "or if a line within it could be a whole row" {
+test "a real cell is refused if a line within it could be a whole row" {
   at = each(0..4)
   expect is_read("ja\nja, ja, ja\nja", at, ",")
   expect not is_read("ja\nja, ja, ja, ja\nja", at, ",")

@@ -11,7 +11,7 @@ test "reads sounds and sequences" {
     == [(["ç"], ["ç"], none), (["ʃ", "t"], ["ʃ", "t"], none)]
 }
 
-test "a mistake says where it is" {
+test "a mistake in the targets says where it is" {
   expect mistake_in_rows("") == "there are no targets"
   expect mistake_in_rows(",1") == `row 2: "target" has no symbols`
   expect mistake_in_rows("ç,1\nc\u{327},2") == "row 3: the target ç is already listed"
@@ -34,7 +34,7 @@ test "ditto marks in the notes don't hide a target" {
   expect mistake_in(text, targets_of) == joined_rows_message(3)
 }
 
-test "nor does a quotation mark in the heading" {
+test "a quotation mark in the heading doesn't hide a target" {
   expect targets_of("target,lessons,\"\nç,5,hard\n\",4,\n") fails Mistake { .. }
 }
 

@@ -26,7 +26,7 @@ test "a glottal stop is still a symbol beside another mark" {
     == ["b", "ə", "?", "a", "?", "a", "ç", "ç"]
 }
 
-test "other punctuation is part of the symbol that it touches" {
+test "parentheses, hyphens and leading dashes are part of the symbol that they touch" {
   expect find("—ç (ç) ç- \"ç ¡ç ç: ç", "ç") == [6]
 }
 
@@ -50,7 +50,7 @@ test "a word ends at a slash, at a liaison, beside a pause and at the ends of th
   expect word_edges(each("a b", "/ a b ‿")) == [0, 2]
 }
 
-test "nothing else ends a word" {
+test "a space, a comma, stress or punctuation doesn't end a word" {
   expect word_edges("a{each(" ", ", ", ".", "...", " ˈ", " ˌ", "! ", "; '", "| ")}b") == [0, 2]
   expect word_edges("a {each("||", "!", "?", "-", "ǀ", "ǁ")} b") == [0, 3]
 }
@@ -182,7 +182,7 @@ test "whatever parts a diacritic from its sound, the transcription is refused" {
   }
 }
 
-test "so it is for every combining mark" {
+test "every combining mark is refused after a space" {
   bounds = unicode.category_ranges("M") else panic("M is Unicode's category of combining marks")
   for range in bounds.chunks(2) {
     for code in range[0]..=range[1] {
