@@ -15,6 +15,7 @@ const aria = """
 
 const aria_targets = "target,lessons\nç,2\nç t,1\nyː,2\nø,1\n"
 const mit_dir = "scene,seconds,effort,sounds\nA,4,1,m ɪ t / d iː ɐ\n"
+const ich = "scene,seconds,effort,sounds\nA,4,3,ɪ ç\n"
 const ich_once = "target,lessons\nç,1\n"
 
 const light_lesson = "--lessons 1 --minutes 1 --effort 9"
@@ -100,6 +101,51 @@ test "there are six lessons by default, and one with nothing in it says so" with
   expect printed.ends_with("\nEvery target is in as many lessons as requested.\n")
 }
 
+test "each lesson may have its own limits" with scenarios {
+  role_csv = "scene,bar,seconds,effort,sounds\nAria,3,20,4,d ɔ x / n ɪ ç t\nDuet,41,5,2,ɪ ç\n"
+  options = "--lessons 2 --minutes 0.5,0.1 --effort 9,2"
+  outcome = run(role_csv, "target,lessons\nç,2\nx,1\n", options)
+  expect outcome.stdout.contains("Singing time 0:20 of 0:30, effort 4 of 9")
+  expect outcome.stdout.contains("Singing time 0:05 of 0:06, effort 2 of 2")
+  expect outcome == report("unequal_limits.txt")
+}
+
+test "a target may be short of lessons, crowded out or too taxing" with scenarios {
+  role_csv = """
+    scene,seconds,effort,sounds
+    A,4,5,d ɔ x / n ɪ ç t
+    B,4,5,f yː l
+    C,4,6,ʃ øː n
+    D,4,5,ɪ ç
+
+    """
+
+  targets_csv = "target,lessons\nç,2\nx,1\nyː,1\nøː,1\n"
+  outcome = run(role_csv, targets_csv, "--lessons 1 --minutes 1 --effort 5")
+  expect outcome.stdout.contains("[ç] is in 1 of 2 lessons. The course has only 1 lesson.")
+  expect outcome.stdout.contains("[yː] is in 0 of 1 lesson. On its own it could be in 1, but")
+  expect outcome.stdout.contains("[øː] is in 0 of 1 lesson. The role has it in 1 phrase, but")
+  expect outcome == report("competing_targets.txt")
+}
+
+test "an excerpt bridges single phrases with no target, but doesn't end on one" with scenarios {
+  role_csv = """
+    scene,seconds,effort,sounds
+    A,1,0,oː
+    ,4,3,ɪ ç
+    ,1,0,j aː
+    ,4,3,d ɪ ç
+    ,1,0,ʊ n t
+    ,4,3,m ɪ ç
+    ,1,0,n aɪ n
+
+    """
+
+  outcome = run(role_csv, ich_once, "{heavy_lesson} --longest 14")
+  expect outcome.stdout.contains("1. A (rows 3-7)")
+  expect outcome == report("bridged_phrases.txt")
+}
+
 test "two phrases with no target part an excerpt in two" with scenarios {
   role_csv =
     "scene,seconds,effort,sounds\nA,4,3,ɪ ç / n ɪ ç t\n,1,1,j aː\n,1,1,n aɪ n\n,4,3,d ɪ ç\n"
@@ -129,6 +175,9 @@ test "--rest is refused unless it has one number above 0" with scenarios {
     expect run(aria, aria_targets, "--lessons 2 --minutes 1 --effort 9 --rest{value}")
       == refusal("--rest has to be a number above 0 with at most 3 decimals")
   }
+
+  expect run(ich, ich_once, "{heavy_lesson} --rest")
+    == refusal("--rest has to be a number above 0 with at most 3 decimals")
 }
 
 test "the largest numbers that can be read don't overflow" with scenarios {
@@ -142,6 +191,17 @@ test "the largest numbers that can be read don't overflow" with scenarios {
 }
 
 // Reading the files
+
+test "a spreadsheet's exports are read, with their own separators and columns" with scenarios {
+  role_csv = "\u{feff}Words;Effort;Note;Sounds;Seconds;Scene\r\n"
+    + "Ach, ich;3;;a x, ɪ ç;4.5;Duet\r\n"
+    + ";;Pamina sings;;;\r\n"
+    + "\"dich; mich\";2;;\"d ɪ ç; / m ɪ ç\";3;\r\n"
+  outcome = run(role_csv, "Lessons\tTarget\n1\tç\n", heavy_lesson)
+  expect outcome.stdout.contains("1. Duet (row 2)")
+  expect outcome.stdout.contains("2. Duet (row 4)")
+  expect outcome == report("spreadsheet_export.txt")
+}
 
 test "a mistake in a file names the file" with scenarios {
   expect run(aria, aria_targets, "--minutes 1 --effort 5", operands: "x targets.csv")
@@ -200,6 +260,11 @@ test "ditto marks don't hide a blank row" with scenarios {
   expect run(role_csv, ich_once, heavy_lesson) == refusal("role.csv: {joined_rows_message(row)}")
 }
 
+test "ditto marks in short rows don't hide a whole row between them" with scenarios {
+  targets_csv = "target,lessons,note,bar\nç,1,\"\nx,1,hard,12\n\",14\n"
+  expect run(ich, targets_csv, heavy_lesson) == refusal("targets.csv: {joined_rows_message(2)}")
+}
+
 test "a cell of several lines is read if it couldn't be rows" with scenarios {
   role_csv = """
     scene,seconds,effort,words,sounds
@@ -248,6 +313,12 @@ test "a tilde or a raised letter after a stray space is refused in either file" 
   soft = "scene,seconds,effort,sounds\nA,4,3,m a tʲ\n"
   expect run(soft, "target,lessons\na,1\nt ʲ,1\n", heavy_lesson)
     == refusal("targets.csv: row 3: \"target\" {problem}")
+}
+
+test "a parted length mark is reported ahead of a parted raised letter" with scenarios {
+  problem = "has a symbol that begins with a length mark, which has to touch its sound"
+  expect run("{ich},4,3,{each("t ʰ e ː", "e ː t ʰ")}\n", ich_once, heavy_lesson)
+    == refusal("role.csv: row 3: \"sounds\" {problem}")
 }
 
 // Places in a word
@@ -461,6 +532,14 @@ test "a lesson's last rest has to fit it too" with scenarios {
     .contains("Time 1:00 of 1:00 with 0:56 of rest")
   expect run(role_csv, ich_once, "{light_lesson} --rest 56.001").stdout
     .ends_with("The role has it in 1 phrase, but no more can fit a lesson's limits.\n")
+}
+
+test "a phrase that's a millisecond too long with its rest leaves its target short" with scenarios {
+  role_csv = "scene,seconds,effort,sounds\nA,4,4,ɪ ç\nB,4.001,4,d ɔ x\n"
+  outcome = run(role_csv, "target,lessons\nç,1\nx,1\n", "{heavy_lesson} --rest 14")
+  expect outcome.stdout.contains("Time 1:00 of 1:00 with 0:56 of rest")
+  expect outcome.stdout.contains("[x] is in 0 of 1 lesson. The role has it in 1 phrase, but")
+  expect outcome == report("exact_fit_with_rest.txt")
 }
 
 test "a phrase is left out if its rest is too long to count" with scenarios {

@@ -34,6 +34,11 @@ test "ditto marks in the notes don't hide a target" {
   expect mistake_in(text, targets_of) == joined_rows_message(3)
 }
 
+test "a ditto mark in a row that's short of cells still joins it to the next" {
+  found = targets_of("target,lessons,note,bar\nç,1,\"\nx,4,\",12\n")
+  expect found.map(target => target.label()) == ["[ç]"]
+}
+
 test "a quotation mark in the heading doesn't hide a target" {
   expect targets_of("target,lessons,\"\nç,5,hard\n\",4,\n") fails Mistake { .. }
 }

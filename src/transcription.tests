@@ -200,3 +200,7 @@ test "a raised letter may come before its sound" {
   symbol = "{each("ʰ", "ʲ", "ʷ", "ˠ", "ˤ", "ʷʰ")}t"
   expect Transcription.read("a {symbol}").symbols == ["a", symbol]
 }
+
+test "a parted ʲː or ⁿ is accepted, and leaves a plain t" {
+  expect find(each("t ʲː", "t ⁿ"), "t") == [0]
+}
