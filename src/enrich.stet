@@ -1,6 +1,6 @@
 // Fills the room that's left in each lesson with the passages that would do most for it.
 import ./appeal { Addition }
-import ./brief { Hit, is_unpadded }
+import ./brief { Brief, Hit, is_unpadded }
 import ./draft { Draft }
 import ./load { Load }
 
@@ -77,64 +77,101 @@ fn add_best(edit draft: Draft, lesson: Size, fair_share: Int) -> Bool {
   true
 }
 
-// Tries each excerpt that would start at `first`. An excerpt begins and ends on a phrase with a
-// target, and may bridge others, but never two in a row. It takes in any of the lesson's own
-// phrases that it touches, so this also lengthens and joins the excerpts that are there.
+// Tries each passage that would start at `first`, and offers the one that would do most.
 fn best_from(draft: Draft, lesson: Size, first: Size, fair_share: Int) -> Offer? {
   claim if result is some(offer) { is_unpadded(draft.brief, offer.first, offer.end) }
 
-  brief = draft.brief
-  if brief.hits[first].is_empty() or touches_lesson(draft, lesson, first, first - 1) { return none }
+  if not can_begin_at(draft, lesson, first) { return none }
 
-  var best: Offer? = none, length_ms = 0, targets = List<Size>()
-  var added = Load {}, added_hits = List<Hit>(), added_sources = 0, starts_excerpt = true
-  for at in first..brief.phrases.size {
-    phrase = brief.phrases[at]
-    hits = brief.hits[at]
-    if at > first and (not phrase.follows_on or phrase.load.ms > brief.longest_ms - length_ms) {
-      break
-    }
+  var best: Offer? = none, passage = Passage { first, end: first }
+  while passage.can_grow(draft, lesson, fair_share) {
+    invariant passage.first == first and is_unpadded(draft.brief, first, passage.end - 1)
+    invariant if best is some(top) { is_unpadded(draft.brief, top.first, top.end) }
 
-    if hits.is_empty() and brief.hits[at - 1].is_empty() { break }
+    passage.grow(draft)
+    if passage.added_sources == 0 or not can_end_at(draft, lesson, passage.end - 1) { continue }
 
-    if draft.lesson_of(at) is some(owner) {
-      if owner != lesson { break }
-      starts_excerpt = false
-    } else {
-      if not brief.fits(at, draft.room[lesson].minus(added.with_rest(brief.rest_ms))) { break }
-      added = added.plus(phrase.load)
-      add_hits(edit added_hits, hits)
-      if not hits.is_empty() { added_sources += 1 }
-    }
-
-    if added_sources > fair_share { break }
-    length_ms += phrase.load.ms
-    for hit in hits { targets.push_unique(hit.target) }
-    if hits.is_empty() or added_sources == 0 or touches_lesson(draft, lesson, at + 1, at + 1) {
-      continue
-    }
-
-    addition = Addition {
-      hits: added_hits,
-      load: added,
-      targets_in_excerpt: targets.size,
-      starts_excerpt,
-    }
-
-    score = appeal.of(draft, lesson, addition)
+    score = appeal.of(draft, lesson, passage.addition())
     if best is some(top) and top.score >= score { continue }
-    best = Offer { first, end: at + 1, score }
+    best = Offer { first, end: passage.end, score }
   }
 
   best
 }
 
-// Whether the music runs on into the phrase at `edge`, and the phrase on the far side of that edge,
-// `neighbor`, is in the lesson.
-fn touches_lesson(draft: Draft, lesson: Size, edge: Size, neighbor: Int) -> Bool {
-  edge < draft.brief.phrases.size
-    and draft.brief.phrases[edge].follows_on
-    and draft.lesson_of(neighbor) == lesson
+// A passage begins and ends on a phrase with a target. It has to take in any of the lesson's own
+// phrases that it touches, so it may lengthen or join the excerpts that are there.
+fn can_begin_at(draft: Draft, lesson: Size, phrase: Size) -> Bool {
+  not draft.brief.hits[phrase].is_empty()
+    and not (draft.brief.phrases[phrase].follows_on and draft.lesson_of(phrase - 1) == lesson)
+}
+
+fn can_end_at(draft: Draft, lesson: Size, phrase: Size) -> Bool {
+  if draft.brief.hits[phrase].is_empty() { return false }
+  next = draft.brief.phrases.get(phrase + 1) else return true
+  not (next.follows_on and draft.lesson_of(phrase + 1) == lesson)
+}
+
+// The phrases from `first` up to `end`, added up. The `added` fields leave out any phrases that the
+// lesson already has.
+type Passage {
+  first: Size,
+  end: Size,
+  length_ms: Int = 0,
+  targets: List<Size> = [],
+  added_load: Load = Load {},
+  added_hits: List<Hit> = [],
+  added_sources: Int = 0,       // the phrases that have a target
+  starts_excerpt: Bool = true,  // until it takes in one of the lesson's phrases
+}
+
+// Whether the passage may take in the phrase at `end`.
+fn Passage.can_grow(self, draft: Draft, lesson: Size, fair_share: Int) -> Bool {
+  brief = draft.brief
+  if @end == brief.phrases.size or not @runs_on(brief) { return false }
+  if draft.lesson_of(@end) is some(owner) { return owner == lesson }
+
+  brief.fits(@end, draft.room[lesson].minus(@added_load.with_rest(brief.rest_ms)))
+    and (brief.hits[@end].is_empty() or @added_sources < fair_share)
+}
+
+// Whether the passage and the phrase at `end` could be one excerpt. An excerpt may bridge a phrase
+// with no target, but never two in a row.
+fn Passage.runs_on(self, brief: Brief) -> Bool {
+  // Any phrase may stand alone. Past this line the passage has a last phrase, at `end - 1`.
+  if @end == @first { return true }
+
+  next = brief.phrases[@end]
+  next.follows_on
+    and next.load.ms <= brief.longest_ms - @length_ms
+    and not (brief.hits[@end].is_empty() and brief.hits[@end - 1].is_empty())
+}
+
+fn Passage.grow(edit self, draft: Draft) {
+  claim @end == old @end + 1
+
+  load = draft.brief.phrases[@end].load
+  hits = draft.brief.hits[@end]
+  if draft.lesson_of(@end) is none {
+    @added_load = @added_load.plus(load)
+    add_hits(edit @added_hits, hits)
+    if not hits.is_empty() { @added_sources += 1 }
+  } else {
+    @starts_excerpt = false
+  }
+
+  for hit in hits { @targets.push_unique(hit.target) }
+  @length_ms += load.ms
+  @end += 1
+}
+
+fn Passage.addition(self) -> Addition {
+  Addition {
+    hits: @added_hits,
+    load: @added_load,
+    targets_in_excerpt: @targets.size,
+    starts_excerpt: @starts_excerpt,
+  }
 }
 
 fn add_hits(edit totals: List<Hit>, hits: [Hit]) {

@@ -1,4 +1,3 @@
-import ./brief { Brief }
 import ./samples { brief_of, limit }
 
 fn filled(brief: Brief) -> List<List<Size>> {
