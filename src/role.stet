@@ -93,8 +93,8 @@ fn read_phrase(row: Row, previous: read Phrase?) -> Phrase {
     scene = previous?.scene else fail row.mistake("\"scene\" is empty")
   }
 
-  ms = row.number_in("seconds", load.time_format, load.read_seconds)
-  effort = row.number_in("effort", load.effort_format, load.read_effort)
+  ms = row.integer("seconds", load.time_format, load.read_seconds)
+  effort = row.integer("effort", load.effort_format, load.read_effort)
   Phrase {
     row: row.number,
     follows_on: previous is some(above) and above.scene == scene and above.row + 1 == row.number,

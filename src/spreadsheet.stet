@@ -1,6 +1,7 @@
 // Reads the coach's tables, as a spreadsheet saves them or as she types them.
 import csv
 import unicode
+import ./quotes
 import ./transcription { Transcription }
 
 // What's wrong with a table, in words for the coach.
@@ -23,47 +24,75 @@ pub fn rows(text: Str, required: [Str], optional: [Str] = []) -> List<Row> {
 }
 
 fn parse(text: Str, required: [Str], optional: [Str]) -> List<Row> {
-  separator = find_separator(text, required)
-  var reader = csv.reader(text, separator)
-  headings = read_headings(edit reader, separator)
-  check_quotes(reader, separator, headings.size)
-  if required.first_where(column => not headings.has(column)) is some(column) {
-    fail Mistake { message: "the first row has no heading \"{column}\"" }
-  }
-
-  var positions = Map<Text, Size>()
-  for at, heading in headings {
-    if not required.has(heading) and not optional.has(heading) { continue }
-    if positions.has(heading) {
-      fail csv.ParseError { line: reader.line, kind: :duplicate_column }
-    }
-
-    positions[heading] = at
-  }
+  var reader = Reader(text, find_separator(text, required))
+  reader.check_quotes()  // The headings have been read, and their quotes could hide a row too.
+  columns = reader.find_columns(required, optional)
 
   var found = List<Row>()
-  while reader.next() {
-    check_quotes(reader, separator, headings.size)
-    if reader.row.all(cell => is_blank(cell, separator)) { continue }
-
-    cells = reader.row.map(cell => unicode.words(cell).join(" "))
-    if cells.size != headings.size {
-      fail csv.ParseError { line: reader.line, kind: :wrong_cell_count }
-    }
-
-    var row = Row { number: reader.row_number, cells: Map() }
-    for heading, at in positions { row.cells[heading] = cells[at] }
-    if row.cells.any((_, cell) => not cell.is_empty()) { found.push(row) }
+  while reader.next_filled_row() {
+    row = reader.row(columns)
+    if not row.is_empty() { found.push(row) }
   }
 
   found
 }
 
-// A heading that has the separator in it isn't trimmed, or stray quotes around tabs could make one
-// that's required.
-fn read_headings(edit reader: csv.Reader, separator: csv.Separator) -> List<Text> {
-  if not reader.next() { return [] }
-  reader.row.map(name => if name.has(separator) { name } else { unicode.trim(name).lower_ascii() })
+// A table whose headings have been read. They're trimmed, and in lower case.
+type Reader { source: csv.Reader, separator: csv.Separator, headings: List<Text> }
+
+fn Reader.new(text: Str, separator: csv.Separator) -> Reader {
+  var source = csv.reader(text, separator), headings = List<Text>()
+  if source.next() {
+    headings = source.row.map(cell => quotes.trim_heading(cell, separator).lower_ascii())
+  }
+
+  Reader { source, separator, headings }
+}
+
+fn Reader.check_quotes(self) {
+  if quotes.could_join_rows(@source.row, @separator, @headings.size) {
+    fail Mistake { message: "row {@source.row_number}: {joins_rows}" }
+  }
+}
+
+// Where each of these columns is, if the table has it.
+fn Reader.find_columns(self, required: [Str], optional: [Str]) -> Map<Text, Size> {
+  if required.first_where(column => not @headings.has(column)) is some(column) {
+    fail Mistake { message: "the first row has no heading \"{column}\"" }
+  }
+
+  var columns = Map<Text, Size>()
+  for at, heading in @headings {
+    if not required.has(heading) and not optional.has(heading) { continue }
+    if columns.has(heading) {
+      fail csv.ParseError { line: @source.line, kind: :duplicate_column }
+    }
+
+    columns[heading] = at
+  }
+
+  columns
+}
+
+// Moves on to the next row that isn't blank, and returns false if there's none.
+fn Reader.next_filled_row(edit self) -> Bool {
+  while @source.next() {
+    @check_quotes()
+    if not quotes.is_blank_row(@source.row, @separator) { return true }
+  }
+
+  false
+}
+
+// The current row's cells in these columns, with their spaces tidied.
+fn Reader.row(self, columns: Map<Text, Size>) -> Row {
+  if @source.row.size != @headings.size {
+    fail csv.ParseError { line: @source.line, kind: :wrong_cell_count }
+  }
+
+  var cells = Map<Text, Text>()
+  for heading, at in columns { cells[heading] = unicode.words(@source.row[at]).join(" ") }
+  Row { number: @source.row_number, cells }
 }
 
 // The separator that gives the most of the required headings. Counting separators is only a last
@@ -71,35 +100,15 @@ fn read_headings(edit reader: csv.Reader, separator: csv.Separator) -> List<Text
 fn find_separator(text: Str, required: [Str]) -> csv.Separator {
   var best = csv.guess_separator(text), most = 0
   for separator in separators {
-    var reader = csv.reader(text, separator)
-    headings = read_headings(edit reader, separator) catch _ { continue }
-    found = required.count(column => headings.has(column))
+    reader = Reader(text, separator) catch _ { continue }
+    found = required.count(column => reader.headings.has(column))
     if found > most { (best, most) = (separator, found) }
   }
 
   best
 }
 
-// To CSV, a typed quotation mark that starts a cell runs on to the next one, rows and all.
-fn check_quotes(reader: csv.Reader, separator: csv.Separator, columns: Size) {
-  for at, cell in reader.row {
-    if not cell.has('\n') { continue }
-
-    // How many cells each of its lines would have as a row, with those before it and after it.
-    var sizes = cell.split('\n').map(line => Int(line.split(separator).count()))
-    last = sizes.size - 1
-    sizes[0] += at
-    sizes[last] += reader.row.size - at - 1
-    if min(sizes[0], sizes[last]) >= columns or sizes[1..last].any(size => size >= columns) {
-      fail Mistake { message: "row {reader.row_number}: {joins_rows}" }
-    }
-  }
-}
-
-// Tabs count as spaces, but with a line break they may be blank rows that quotes have joined.
-fn is_blank(cell: Str, separator: csv.Separator) -> Bool {
-  unicode.trim(cell).is_empty() and not (cell.has(separator) and cell.has('\n'))
-}
+fn Row.is_empty(self) -> Bool { @cells.all((_, cell) => cell.is_empty()) }
 
 pub fn Row.mistake(self, problem: Str) -> Mistake {
   Mistake { message: "row {@number}: {problem}" }
@@ -121,7 +130,7 @@ pub fn Row.transcription(self, column: Str) -> Transcription {
 }
 
 // Reads a cell with `parse_cell`. `expected` says what that accepts.
-pub fn Row.number_in(self, column: Str, expected: Str, parse_cell: fn(Str) -> Int?) -> Int {
+pub fn Row.integer(self, column: Str, expected: Str, parse_cell: fn(Str) -> Int?) -> Int {
   cell = @text(column)
   parse_cell(cell) else fail @mistake("\"{column}\" has to be {expected}, and not \"{cell}\"")
 }

@@ -168,7 +168,7 @@ fn check_same_lessons(row: Row, group: Target) {
 }
 
 fn read_lessons(row: Row) -> Int {
-  row.number_in("lessons", "a whole number from 1 up", read_lesson_count)
+  row.integer("lessons", "a whole number from 1 up", read_lesson_count)
 }
 
 fn read_lesson_count(text: Str) -> Int? {
