@@ -52,13 +52,23 @@ fn standard_spelling(symbol: Str) -> Text {
   unicode.nfc(unicode.nfd(symbol).replace("g", "ɡ").replace(":", "ː"))
 }
 
-// Whether the symbol was parted from its sound. A raised letter may come first in one, as in ʰt.
-fn is_stray_diacritic(symbol: Str) -> Bool {
-  chars = symbol.char_list()
-  first = chars.first() else return false
-  first == 'ˑ'
+// What's wrong with the symbol, if it's a mark that was parted from its sound. A raised letter may
+// come first in a symbol, as in ʰt.
+fn parted_mark(symbol: Str) -> Problem? {
+  first = try symbol.chars.first()
+  if first == 'ː' { return :length_mark }
+
+  is_diacritic = first == 'ˑ'
     or unicode.category(first) is :nonspacing_mark | :spacing_mark | :enclosing_mark
-    or chars.all(c => c is 'ʰ' | 'ʲ' | 'ʷ' | 'ˠ' | 'ˤ')
+    or symbol.chars.all(c => c is 'ʰ' | 'ʲ' | 'ʷ' | 'ˠ' | 'ˤ')
+  if is_diacritic { :diacritic } else { none }
+}
+
+// If there are parted marks of both kinds, the message names the length mark, wherever it stands.
+fn check_no_mark_is_parted(symbols: [Text]) {
+  problems = symbols.filter_map(symbol => parted_mark(symbol))
+  if problems.has(:length_mark) { fail Problem.length_mark }
+  if problems.first() is some(problem) { fail problem }
 }
 
 // Leaves single spaces, and Unicode's composed form, so that ç is the same however it was typed.
@@ -100,8 +110,7 @@ pub fn Transcription.read(written: Str) -> Transcription {
   gaps.push(gap)
   symbols = typed.map(symbol => standard_spelling(symbol))
   if symbols.is_empty() { fail Problem.no_symbols }
-  if symbols.any(symbol => symbol.starts_with("ː")) { fail Problem.length_mark }
-  if symbols.any(symbol => is_stray_diacritic(symbol)) { fail Problem.diacritic }
+  check_no_mark_is_parted(symbols)
   sounds = Transcription { symbols, typed, gaps }
   proof no_spans_add_nothing(sounds, sounds.typed.size)
   sounds
