@@ -1,6 +1,6 @@
 // What one row of the targets asks for: some symbols, and maybe their place in the word.
 import ./place { Place, is_in_place }
-import ./transcription { Span, Transcription, spells, stands_at }
+import ./transcription { Span, Transcription, spells }
 
 pub type Pattern {
   pub readonly symbols: List<Text>,
@@ -22,6 +22,12 @@ pub fn Pattern.label(self) -> Text { "[{@typed.join(" ")}]{@place_note()}" }
 
 fn Pattern.place_note(self) -> Text {
   if @place is some(wanted) { " ({wanted.name})" } else { "" }
+}
+
+spec fn stands_at(symbols: [Text], sequence: [Text], start: Int) -> Bool {
+  0 <= start
+    and start + sequence.size <= symbols.size
+    and every i in 0..sequence.size { symbols[start + i] == sequence[i] }
 }
 
 // Whether the symbols from `start` up to `end` are just the pattern's, and are in its place.

@@ -1,4 +1,6 @@
-// A phrase's phonetic transcription: reading its symbols and words, and marking targets in it.
+// A phrase's phonetic transcription, and reading its symbols.
+part words, brackets, proofs/transcription
+
 import unicode
 
 // `gaps[i]` is what's written before `symbols[i]`, and the last gap is what follows them all. Gaps
@@ -74,12 +76,6 @@ fn check_no_mark_is_parted(symbols: [Text]) {
 // Leaves single spaces, and Unicode's composed form, so that ç is the same however it was typed.
 fn tidy(written: Str) -> Text { unicode.words(unicode.nfc(written)).join(" ") }
 
-// The first `count` symbols, each with the gap before it.
-spec fn joined(gaps: [Text], typed: [Text], count: Int) -> [u8] {
-  if count <= 0 or count > gaps.size or count > typed.size { return [] }
-  joined(gaps, typed, count - 1) + gaps[count - 1] + typed[count - 1]
-}
-
 // Symbols are whatever stands between spaces and marks.
 pub fn Transcription.read(written: Str) -> Transcription {
   // Apart from its brackets, what's shown is what was typed.
@@ -114,103 +110,4 @@ pub fn Transcription.read(written: Str) -> Transcription {
   sounds = Transcription { symbols, typed, gaps }
   proof no_spans_add_nothing(sounds, sounds.typed.size)
   sounds
-}
-
-// Whether a word ends between the symbol at `at` and the one before it.
-pub spec fn word_ends_at(sounds: Transcription, at: Int) -> Bool {
-  at <= 0
-    or at >= sounds.symbols.size
-    or sounds.gaps[at].contains("/")
-    or sounds.gaps[at].contains("‿")
-    or any beside in at - 1..at + 1 {
-      sounds.symbols[beside] == "|" or sounds.symbols[beside] == "‖"
-    }
-}
-
-fn has_word_break(gap: Str) -> Bool { gap.contains("/") or gap.contains("‿") }
-fn is_pause(symbol: Str) -> Bool { symbol == "|" or symbol == "‖" }
-
-pub fn Transcription.has_word_breaks(self) -> Bool { @gaps.any(gap => has_word_break(gap)) }
-
-pub fn Transcription.is_word_edge(self, at: Int) -> Bool {
-  require 0 <= at <= @symbols.size
-  claim result == word_ends_at(self, at)
-
-  if at == 0 or at == @symbols.size { return true }
-  has_word_break(@gaps[at]) or is_pause(@symbols[at - 1]) or is_pause(@symbols[at])
-}
-
-pub spec fn stands_at(symbols: [Text], target: [Text], start: Int) -> Bool {
-  0 <= start
-    and start + target.size <= symbols.size
-    and every i in 0..target.size { symbols[start + i] == target[i] }
-}
-
-spec fn is_in_span(spans: [Span], at: Int) -> Bool {
-  any span in spans { span.start <= at < span.end }
-}
-
-// Whether one span has both this symbol and the one before it.
-spec fn is_tied_back(spans: [Span], at: Int) -> Bool {
-  any span in spans { span.start < at < span.end }
-}
-
-spec fn opens_at(spans: [Span], at: Int) -> Bool {
-  is_in_span(spans, at) and not is_tied_back(spans, at)
-}
-
-spec fn closes_at(spans: [Span], at: Int) -> Bool {
-  is_in_span(spans, at) and not is_tied_back(spans, at + 1)
-}
-
-spec fn bracketed(symbol: [u8], spans: [Span], at: Int) -> [u8] {
-  (if opens_at(spans, at) { "[".bytes } else { [] })
-    + symbol
-    + if closes_at(spans, at) { "]".bytes } else { [] }
-}
-
-// The first `count` symbols, each with the gap before it and any brackets.
-spec fn marked_up_to(sounds: Transcription, spans: [Span], count: Int) -> [u8] {
-  if count <= 0 or count > sounds.symbols.size { return [] }
-  at = count - 1
-  marked_up_to(sounds, spans, at) + sounds.gaps[at] + bracketed(sounds.typed[at], spans, at)
-}
-
-pub spec fn with_brackets(sounds: Transcription, spans: [Span]) -> [u8] {
-  marked_up_to(sounds, spans, sounds.symbols.size) + sounds.gaps[sounds.symbols.size]
-}
-
-proof fn no_spans_add_nothing(sounds: Transcription, count: Size) {
-  claim marked_up_to(sounds, [], count) == joined(sounds.gaps, sounds.typed, count)
-
-  if count > 0 { no_spans_add_nothing(sounds, count - 1) }
-}
-
-// To someone who reads from the left, one bracket is open at a symbol that's in a span, and none at
-// any other. That includes the position after the last symbol, so every bracket is closed.
-pub proof fn brackets_enclose_the_spans(spans: [Span], at: Size) {
-  require every span in spans { span.start >= 0 }
-  claim range_list(0, at + 1).count(i => opens_at(spans, i))
-      - range_list(0, at).count(i => closes_at(spans, i))
-    == if is_in_span(spans, at) { 1 } else { 0 }
-
-  if at > 0 { brackets_enclose_the_spans(spans, at - 1) }
-}
-
-// Writes the transcription with square brackets around each span. Spans that overlap share a pair.
-pub fn Transcription.marked(self, spans: [Span]) -> Text {
-  claim result == with_brackets(self, spans)
-
-  var text = ""
-  for at, symbol in @typed {
-    invariant text == marked_up_to(self, spans, at)
-
-    is_inside = spans.any(span => span.start <= at < span.end)
-    text.add(@gaps[at])
-    if is_inside and not spans.any(span => span.start < at < span.end) { text.add("[") }
-    text.add(symbol)
-    if is_inside and not spans.any(span => span.start < at + 1 < span.end) { text.add("]") }
-  }
-
-  text + @gaps[@symbols.size]
 }
