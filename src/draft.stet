@@ -1,51 +1,13 @@
 // A plan in the making, which says which lesson each phrase is in. The searches can only change it
 // by `add` and `remove`, so none of them can overfill a lesson, pad it or set a phrase twice.
+part proofs/draft
+
 import ./brief { Brief, is_unpadded, leads_to_target, times_sung_in }
 import ./load { Load }
 import ./role { Phrase }
 import ./targets { Target }
 
 type Slot { load: Load, lesson: Size? }
-
-spec fn ms_in(slots: [Slot], lesson: Int) -> Int {
-  slots.sum(slot => if slot.lesson == lesson { slot.load.ms } else { 0 })
-}
-
-spec fn effort_in(slots: [Slot], lesson: Int) -> Int {
-  slots.sum(slot => if slot.lesson == lesson { slot.load.effort } else { 0 })
-}
-
-spec fn times_at(slots: [Slot], phrases: [Phrase], lesson: Int, target: Target, at: Int) -> Int {
-  is_set = 0 <= at < min(slots.size, phrases.size) and slots[at].lesson == lesson
-  if is_set { times_sung_in(phrases[at], target) } else { 0 }
-}
-
-spec fn times_in(slots: [Slot], phrases: [Phrase], lesson: Int, target: Target) -> Int {
-  range_list(0, slots.size).sum(at => times_at(slots, phrases, lesson, target, at))
-}
-
-proof fn has_at_least(slots: [Slot], phrases: [Phrase], lesson: Size, target: Target, at: Size) {
-  require at < slots.size
-  claim times_in(slots, phrases, lesson, target) >= times_at(slots, phrases, lesson, target, at)
-}
-
-proof fn one_slot_changes(before: [Slot], after: [Slot], phrases: [Phrase], at: Size) {
-  require at < before.size and after.size == before.size
-  require every other, slot in before { other == at or after[other] == slot }
-  claim every lesson: Size {
-    every target: Target {
-      times_in(after, phrases, lesson, target) - times_at(after, phrases, lesson, target, at)
-        == times_in(before, phrases, lesson, target) - times_at(before, phrases, lesson, target, at)
-    }
-  } by {
-    sum_differs_at(
-      range_list(0, before.size),
-      at,
-      i => times_at(before, phrases, lesson, target, i),
-      i => times_at(after, phrases, lesson, target, i),
-    )
-  }
-}
 
 pub type Draft {
   pub readonly brief: read Brief,
@@ -81,6 +43,23 @@ pub type Draft {
   claim every target, lessons in @lessons_with {
     lessons == @counts.count(counts => target < counts.size and counts[target] != 0)
   }
+
+spec fn ms_in(slots: [Slot], lesson: Int) -> Int {
+  slots.sum(slot => if slot.lesson == lesson { slot.load.ms } else { 0 })
+}
+
+spec fn effort_in(slots: [Slot], lesson: Int) -> Int {
+  slots.sum(slot => if slot.lesson == lesson { slot.load.effort } else { 0 })
+}
+
+spec fn times_at(slots: [Slot], phrases: [Phrase], lesson: Int, target: Target, at: Int) -> Int {
+  is_set = 0 <= at < min(slots.size, phrases.size) and slots[at].lesson == lesson
+  if is_set { times_sung_in(phrases[at], target) } else { 0 }
+}
+
+spec fn times_in(slots: [Slot], phrases: [Phrase], lesson: Int, target: Target) -> Int {
+  range_list(0, slots.size).sum(at => times_at(slots, phrases, lesson, target, at))
+}
 
 pub fn Draft.new(brief: Brief) -> Draft {
   Draft {

@@ -1,4 +1,6 @@
 // Where in its word a stretch of symbols stands.
+part proofs/place
+
 import ./transcription { Span, Transcription, word_ends_at }
 
 pub type Place = initial | medial | final | across
@@ -12,16 +14,6 @@ pub spec fn is_in_place(sounds: Transcription, start: Int, end: Int, place: Plac
     :final => is_one_word and word_ends_at(sounds, end)
     :across => not is_one_word
   }
-}
-
-// No occurrence is lost between the places, and only initial and final can go together.
-pub proof fn places_cover_every_stretch(sounds: Transcription, start: Int, end: Int) {
-  spec is_at_edge =
-    is_in_place(sounds, start, end, :initial) or is_in_place(sounds, start, end, :final)
-  claim Int(is_at_edge)
-      + Int(is_in_place(sounds, start, end, :medial))
-      + Int(is_in_place(sounds, start, end, :across))
-    == 1
 }
 
 pub fn Place.fits(self, sounds: Transcription, span: Span) -> Bool {
