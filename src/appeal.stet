@@ -34,13 +34,13 @@ fn practice(draft: Draft, lesson: Size, hits: [Hit]) -> F64 {
 // What some phrases would add to a lesson, and the excerpt that they'd then be part of.
 pub data Addition { hits: [Hit], load: Load, targets_in_excerpt: Int, starts_excerpt: Bool }
 
-// Practice for each share of the lesson, marked down if it's too crowded or too bare for its place
-// in the course.
+// Practice for each share of the lesson, marked down if it's too crowded or too bare for its
+// position in the course.
 pub fn of(draft: Draft, lesson: Size, addition: Addition) -> F64 {
   limit = draft.brief.limits[lesson]
   var cost = share(addition.load, limit, draft.brief.rest_ms)
 
-  // Finding the place and the pitch is ranked as one more phrase, or else a lone phrase would
+  // Finding the bar and the pitch is ranked as one more phrase, or else a lone phrase would
   // always beat a run of them. It doesn't count against the limits.
   if addition.starts_excerpt {
     cost += share(draft.brief.typical, limit, draft.brief.rest_ms)

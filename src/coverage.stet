@@ -102,18 +102,18 @@ fn promise(draft: Draft) -> F64 {
   F64(covered.targets + covered.requests + covered.lessons) + room
 }
 
-fn placed_phrases(draft: Draft) -> List<Size> {
-  var placed = List<Size>()
+fn used_phrases(draft: Draft) -> List<Size> {
+  var used = List<Size>()
   for phrase in 0..draft.brief.phrases.size {
-    if draft.lesson_of(phrase) is not none { placed.push(phrase) }
+    if draft.lesson_of(phrase) is not none { used.push(phrase) }
   }
 
-  placed
+  used
 }
 
 // Takes out a few phrases at random, and serves the short targets again with some noise.
 fn shake(edit draft: Draft, edit rng: random.Rng) {
-  for phrase in rng.sample(placed_phrases(draft), 1 + rng.below(4)) { draft.remove(phrase) }
+  for phrase in rng.sample(used_phrases(draft), 1 + rng.below(4)) { draft.remove(phrase) }
 
   var order = List.filled_by(draft.brief.targets.size, target => Size(target))
   rng.shuffle(edit order)

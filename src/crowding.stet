@@ -1,7 +1,7 @@
 // How crowded an excerpt or a lesson is, and putting the lessons in that order.
 import ./brief { Brief, is_sung_in }
 import ./draft { Draft, Excerpt }
-import ./placing
+import ./ordering
 
 pub spec fn targets_in(brief: Brief, excerpt: Excerpt) -> Int {
   brief.targets.count(target => {
@@ -75,18 +75,22 @@ pub fn order_lessons(edit draft: Draft) {
 
   var order = List.filled_by(limits.size, lesson => Size(lesson))
   averages = ranks.map(each => each?.0)
-  placing.sort(edit order, averages, (lesson, place) => loads[lesson].is_within(limits[place]))
+  ordering.sort(
+    edit order,
+    averages,
+    (lesson, position) => loads[lesson].is_within(limits[position]),
+  )
 
   // Ties are broken afterward, since a choice between equals could block a move that mattered more.
   average_at = order.map(lesson => averages[lesson])
-  placing.sort(edit order, ranks.map(each => each?.1), (lesson, place) => {
-    averages[lesson] == average_at[place] and loads[lesson].is_within(limits[place])
+  ordering.sort(edit order, ranks.map(each => each?.1), (lesson, position) => {
+    averages[lesson] == average_at[position] and loads[lesson].is_within(limits[position])
   })
 
   contents = order.map(lesson => draft.phrases_in(lesson))
   for phrase in contents.join([]) { draft.remove(phrase) }
-  for place, phrases in contents {
-    for phrase in phrases { draft.add(phrase, place) }
+  for position, phrases in contents {
+    for phrase in phrases { draft.add(phrase, position) }
   }
 }
 

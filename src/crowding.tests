@@ -37,13 +37,13 @@ fn arranged(rows: [Str], limits: [Load], rest_ms: Amount = 0) -> List<List<Size>
   List.filled_by(limits.size, lesson => draft.phrases_in(lesson))
 }
 
-test "three lessons move round, where no two could change places" {
+test "three lessons move round, where no two could swap" {
   rows = ["2,3,a b", "1,1,a b c", "3,1,a"]
   expect arranged(rows, [limit(3, 3), limit(2, 3), limit(3, 2)]) == [[2], [0], [1]]
 }
 
 test "breaking a tie by density never costs a dip" {
-  // Only the denser of the two isolated lessons is too long for the second place.
+  // Only the denser of the two isolated lessons is too long for the second position.
   rows = ["2,1,a a a a", "1,1,a b", "1,1,a"]
   expect arranged(rows, [limit(2, 9), limit(1, 9), limit(2, 9)]) == [[0], [2], [1]]
 }

@@ -185,7 +185,7 @@ test "up to twelve phrases in up to six lessons get the best coverage there is" 
 
 // Whether the lessons could stand in this order.
 fn World.allows(self, lessons: [List<Int>], order: [Size]) -> Bool {
-  every place, lesson in order { @fits(lessons[lesson], place) }
+  every position, lesson in order { @fits(lessons[lesson], position) }
 }
 
 fn World.different_targets(self, excerpt: Excerpt) -> Int {
@@ -246,7 +246,9 @@ test "a lesson is only empty if no phrase with a target is left that fits it" (
   lessons = phrases_by_lesson(plan(brief).course)
   for at, line in world.lines {
     if lessons.join([]).has(at) or not world.wanted.any(target => line.has(target)) { continue }
-    for place, lesson in lessons { expect not lesson.is_empty() or not world.fits([at], place) }
+    for position, lesson in lessons {
+      expect not lesson.is_empty() or not world.fits([at], position)
+    }
   }
 }
 
@@ -328,7 +330,7 @@ test "a short lesson isn't left empty because a longer one took its only passage
   expect phrases_by_lesson(plan(brief).course) == [[0], [1]]
 }
 
-test "a crowded lesson doesn't come before an easy one just to fill an empty place" {
+test "a crowded lesson doesn't come before an easy one just to fill an empty position" {
   limits = [limit(3, 9), limit(9, 9), limit(each(3, 4), 9)]
   brief = brief_of(["3,1,a b", "", "9,1,a"], ["a,2", "b,1"], limits)
   expect phrases_by_lesson(plan(brief).course) == [[], [1], [0]]

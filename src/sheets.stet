@@ -96,7 +96,7 @@ fn excerpt_text(brief: Brief, excerpt: Excerpt) -> Text {
   }
 
   phrases = brief.phrases[excerpt.first..excerpt.end]
-  var text = "{place(phrases)}\n"
+  var text = "{excerpt_heading(phrases)}\n"
   text.add("   {clock(excerpt.load.ms)}, effort {excerpt.load.effort}. ")
   text.add("Targets: {tally(brief, [excerpt])}\n")
   for at, phrase in phrases {
@@ -111,7 +111,7 @@ fn excerpt_text(brief: Brief, excerpt: Excerpt) -> Text {
   text
 }
 
-fn place(phrases: [Phrase]) -> Text {
+fn excerpt_heading(phrases: [Phrase]) -> Text {
   first = phrases[0]
   bar = if first.bar.is_empty() { "" } else { ", from bar {first.bar}" }
   last_row = phrases[phrases.size - 1].row

@@ -12,7 +12,7 @@ pub type Transcription {
 } where typed.size == symbols.size and gaps.size == symbols.size + 1
   claim spells(@typed, @symbols)
 
-// Each symbol that's printed is a spelling of the one that's matched in its place.
+// Each symbol that's printed is a spelling of the one that's matched at its position.
 pub spec fn spells(typed: [Text], symbols: [Text]) -> Bool {
   typed.size == symbols.size and every at, symbol in typed {
     if standard_spelling(symbol) returns standard { standard == symbols[at] }

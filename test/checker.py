@@ -166,9 +166,9 @@ def check_excerpt(text, number, unused, targets, longest_ms, rest_ms):
     assert tally(phrases[:1], targets) and tally(phrases[-1:], targets), text
     assert all(tally(pair, targets) for pair in zip(phrases, phrases[1:])), f"it's padded: {text}"
 
-    place = f"row {first}" if len(phrases) == 1 else f"rows {first}-{last}"
+    row_range = f"row {first}" if len(phrases) == 1 else f"rows {first}-{last}"
     load = f"{clock(total_ms(phrases))}, effort {total_effort(phrases)}"
-    lines = [f"{number}. {phrases[0].scene} ({place})"]
+    lines = [f"{number}. {phrases[0].scene} ({row_range})"]
     lines.append(f"   {load}. Targets: {tally(phrases, targets)}")
     for p in phrases:
         lines += [f"     {p.words}"] * bool(p.words) + [f"       {written(p, targets)}"]
@@ -227,7 +227,7 @@ def check_order(lessons, limits, rest_ms):
     others = {
         tuple(crowding[at] for at in order)
         for order in permutations(range(len(lessons)))
-        if all(fits[at][place] for place, at in enumerate(order))
+        if all(fits[at][position] for position, at in enumerate(order))
     }
     assert ranked(crowding) == min(map(ranked, others)), crowding
     assert not dips(crowding) or all(map(dips, others)), crowding
@@ -237,16 +237,16 @@ def supply(phrases, limits, rest_ms):
     """The most lessons that can each have one of these phrases to itself."""
     lesson_of = {}
 
-    def place(lesson, tried):
+    def assign(lesson, tried):
         for p in phrases:
             if p.row not in tried and Lesson([p], 0).fits(limits[lesson], rest_ms):
                 tried.add(p.row)
-                if p.row not in lesson_of or place(lesson_of[p.row], tried):
+                if p.row not in lesson_of or assign(lesson_of[p.row], tried):
                     lesson_of[p.row] = lesson
                     return True
         return False
 
-    return sum(place(lesson, set()) for lesson in range(len(limits)))
+    return sum(assign(lesson, set()) for lesson in range(len(limits)))
 
 
 def hint(target, role):
