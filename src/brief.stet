@@ -1,7 +1,7 @@
 // All that the coach asks for, and an index of where the role has each target.
 import ./load { Amount, Load }
 import ./role { Phrase, are_linked }
-import ./targets { Target, occurs_at, times_in }
+import ./targets { Target, occurs_at, times_found }
 
 // A phrase has this target `count` times.
 pub data Hit { target: Size, count: Int }
@@ -9,7 +9,7 @@ pub data Hit { target: Size, count: Int }
 pub spec fn times_sung_in(phrase: Phrase, target: Target) -> Int {
   claim result >= 0 and (result > 0) == is_sung_in(phrase, target)
 
-  times_in(phrase.sounds, target)
+  times_found(phrase.sounds, target)
 }
 
 pub spec fn is_sung_in(phrase: Phrase, target: Target) -> Bool {
@@ -88,17 +88,17 @@ pub fn Brief.new(
     invariant every later in at..phrases.size { hits[later].is_empty() }
     invariant every i, each in targets { are_sources_of(sources[i], each, phrases[..at]) }
 
-    for target, wanted in targets {
-      invariant are_hits_of(hits[at], phrase, targets[..target])
+    for index, target in targets {
+      invariant are_hits_of(hits[at], phrase, targets[..index])
       invariant every i, each in targets {
-        are_sources_of(sources[i], each, phrases[..if i < target { at + 1 } else { at }])
+        are_sources_of(sources[i], each, phrases[..if i < index { at + 1 } else { at }])
       }
 
-      count = wanted.occurrences(phrase.sounds).size
-      prove (count > 0) == is_sung_in(phrase, wanted)
+      count = target.occurrences(phrase.sounds).size
+      prove (count > 0) == is_sung_in(phrase, target)
       if count == 0 { continue }
-      hits[at].push(Hit { target, count })
-      sources[target].push(at)
+      hits[at].push(Hit { target: index, count })
+      sources[index].push(at)
     }
   }
 

@@ -47,9 +47,9 @@ test "finds a plan that fills six lessons exactly, hidden among other phrases" {
     phrases.push("{3 + rng.below(7)},{2 + rng.below(4)},{rng.sample(sounds, 2).join(" ")}")
   }
 
-  wanted = sounds.map(sound => "{sound},6")
+  target_rows = sounds.map(sound => "{sound},6")
   limits = List.filled(6, limit(15, 9))
-  brief = brief_of(phrases.map(phrase => phrase[..]), wanted.map(target => target[..]), limits)
+  brief = brief_of(phrases.map(phrase => phrase[..]), target_rows.map(target => target[..]), limits)
   var draft = first_draft(brief)
   expect score(draft).lessons < 54
   improve(edit draft, 20_000)

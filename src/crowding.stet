@@ -17,8 +17,8 @@ fn different_targets(brief: Brief, excerpt: Excerpt) -> Int {
 
   var is_sung = List.filled(brief.targets.size, false)
   for at in excerpt.first..excerpt.end {
-    invariant every target, wanted in brief.targets {
-      is_sung[target] == any done in excerpt.first..at { is_sung_in(brief.phrases[done], wanted) }
+    invariant every index, target in brief.targets {
+      is_sung[index] == any done in excerpt.first..at { is_sung_in(brief.phrases[done], target) }
     }
 
     spec before = is_sung

@@ -36,7 +36,7 @@ pub type Draft {
   claim @counts.size == @room.size and @lessons_with.size == @brief.targets.size
   claim every lesson, counts in @counts {
     counts.size == @brief.targets.size and every target, count in counts {
-      count == times_in(@slots, @brief.phrases, lesson, @brief.targets[target])
+      count == times_taught(@slots, @brief.phrases, lesson, @brief.targets[target])
     }
   }
 
@@ -52,13 +52,20 @@ spec fn effort_in(slots: [Slot], lesson: Int) -> Int {
   slots.sum(slot => if slot.lesson == lesson { slot.load.effort } else { 0 })
 }
 
-spec fn times_at(slots: [Slot], phrases: [Phrase], lesson: Int, target: Target, at: Int) -> Int {
+spec fn times_in_slot(
+  slots: [Slot],
+  phrases: [Phrase],
+  lesson: Int,
+  target: Target,
+  at: Int,
+) -> Int {
   is_set = 0 <= at < min(slots.size, phrases.size) and slots[at].lesson == lesson
   if is_set { times_sung_in(phrases[at], target) } else { 0 }
 }
 
-spec fn times_in(slots: [Slot], phrases: [Phrase], lesson: Int, target: Target) -> Int {
-  range_list(0, slots.size).sum(at => times_at(slots, phrases, lesson, target, at))
+// How often the target is sung in the lesson.
+spec fn times_taught(slots: [Slot], phrases: [Phrase], lesson: Int, target: Target) -> Int {
+  range_list(0, slots.size).sum(at => times_in_slot(slots, phrases, lesson, target, at))
 }
 
 pub fn Draft.new(brief: Brief) -> Draft {

@@ -77,9 +77,9 @@ fn Search.serves(self, target: Size, move: Move) -> Bool {
 fn Search.next_move(self) -> Move? {
   brief = @draft.brief
   var reachable = Score {}, tightest: (Int, Size, Size)? = none
-  for target, wanted in brief.targets {
+  for target in 0..brief.targets.size {
     if not coverage.is_short(@draft, target) {
-      reachable.count(wanted, @draft.lessons_with[target])
+      reachable.count(brief.targets[target], @draft.lessons_with[target])
       continue
     }
 
@@ -96,7 +96,7 @@ fn Search.next_move(self) -> Move? {
     }
 
     more = min(usable_phrases, moves_by_lesson.count(moves => moves > 0))
-    reachable.count(wanted, @draft.lessons_with[target] + more)
+    reachable.count(brief.targets[target], @draft.lessons_with[target] + more)
     for lesson, moves in moves_by_lesson {
       if moves == 0 or (tightest is some((fewest, _, _)) and fewest <= moves) { continue }
       tightest = (moves, target, lesson)

@@ -110,8 +110,8 @@ fn read_brief(options: Options) -> Brief {
   }
 
   claim if succeeds {
-    any targets.read(text, _) returned wanted {
-      wanted == result.targets and any io.read_text(path, _) returned contents {
+    any targets.read(text, _) returned target_list {
+      target_list == result.targets and any io.read_text(path, _) returned contents {
         path == options.targets.path() and contents == text
       }
     }
@@ -131,8 +131,8 @@ fn read_brief(options: Options) -> Brief {
   limits = List.filled_by(count, lesson => Load { ms: times[lesson], effort: efforts[lesson] })
   phrases = read_table(options.role, role.read)
   has_word_breaks = phrases.any(phrase => phrase.sounds.has_word_breaks())
-  wanted = read_table(options.targets, text => targets.read(text, has_word_breaks))
-  Brief(phrases, wanted, limits, longest_ms, rest_ms)
+  target_list = read_table(options.targets, text => targets.read(text, has_word_breaks))
+  Brief(phrases, target_list, limits, longest_ms, rest_ms)
 }
 
 fn main() -> u8 {

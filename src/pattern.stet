@@ -21,7 +21,7 @@ pub fn Pattern.name(self) -> Text { @typed.join(" ") + @place_note() }
 pub fn Pattern.label(self) -> Text { "[{@typed.join(" ")}]{@place_note()}" }
 
 fn Pattern.place_note(self) -> Text {
-  if @place is some(wanted) { " ({wanted.name})" } else { "" }
+  if @place is some(place) { " ({place.name})" } else { "" }
 }
 
 spec fn stands_at(symbols: [Text], sequence: [Text], start: Int) -> Bool {
@@ -34,7 +34,7 @@ spec fn stands_at(symbols: [Text], sequence: [Text], start: Int) -> Bool {
 pub spec fn is_match(sounds: Transcription, pattern: Pattern, start: Int, end: Int) -> Bool {
   end == start + pattern.symbols.size
     and stands_at(sounds.symbols, pattern.symbols, start)
-    and if pattern.place is some(wanted) { is_in_place(sounds, start, end, wanted) }
+    and if pattern.place is some(place) { is_in_place(sounds, start, end, place) }
 }
 
 pub fn Pattern.matches(self, sounds: Transcription, span: Span) -> Bool {
@@ -42,8 +42,8 @@ pub fn Pattern.matches(self, sounds: Transcription, span: Span) -> Bool {
   claim result == is_match(sounds, self, span.start, span.end)
 
   if sounds.symbols[span.start..span.end] != @symbols { return false }
-  wanted = @place else return true
-  wanted.fits(sounds, span)
+  place = @place else return true
+  place.fits(sounds, span)
 }
 
 // Whether the phrase has the whole symbols in a row, in any place.

@@ -8,10 +8,10 @@ import ./sheets
 const sounds: List<Text> = ["a", "b", "c", "d"]
 
 data Line { load: Load, sounds: List<Text>, is_after_break: Bool }
-data Wanted { sounds: List<Text>, lessons: Int }
-data World { lines: List<Line>, wanted: List<Wanted>, limits: List<Load>, rest_ms: Amount }
+data Request { sounds: List<Text>, lessons: Int }
+data World { lines: List<Line>, targets: List<Request>, limits: List<Load>, rest_ms: Amount }
 
-fn Line.has(self, target: Wanted) -> Bool {
+fn Line.has(self, target: Request) -> Bool {
   " {@sounds.join(" ")} ".contains(" {target.sounds.join(" ")} ")
 }
 
@@ -29,16 +29,16 @@ fn draw_world(edit rng: random.Rng, phrases: Size, lessons: Size, has_rests: Boo
   })
 
   // The sequences are taken from the role, or else they'd seldom be in it.
-  var targets: List<List<Text>> = sounds.map(sound => [sound])
+  var sequences: List<List<Text>> = sounds.map(sound => [sound])
   for line in rng.sample(lines, rng.below(3)) {
     if line.sounds.size > 1 {
-      targets.push_unique(copy line.sounds[..2 + rng.below(line.sounds.size - 1)])
+      sequences.push_unique(copy line.sounds[..2 + rng.below(line.sounds.size - 1)])
     }
   }
 
-  wanted = targets.map(target => Wanted { sounds: target, lessons: 1 + rng.below(max(lessons, 3)) })
+  targets = sequences.map(each => Request { sounds: each, lessons: 1 + rng.below(max(lessons, 3)) })
   rest_ms = [1, 250, 500, 1000, 2000][rng.below(5)]
-  World { lines, wanted, limits, rest_ms: if has_rests { rest_ms } else { 0 } }
+  World { lines, targets, limits, rest_ms: if has_rests { rest_ms } else { 0 } }
 }
 
 fn small_world(seed: u32, has_rests: Bool) -> World {
@@ -60,10 +60,10 @@ fn World.brief(self) -> Brief {
     rows.push("{line.load.ms / 1000},{line.load.effort},{line.sounds.join(" ")}")
   }
 
-  wanted = @wanted.map(target => "{target.sounds.join(" ")},{target.lessons}")
+  target_rows = @targets.map(target => "{target.sounds.join(" ")},{target.lessons}")
   brief_of(
     rows.map(row => row[..]),
-    wanted.map(row => row[..]),
+    target_rows.map(row => row[..]),
     @limits,
     longest_seconds: 6,
     rest_ms: @rest_ms,
@@ -72,7 +72,7 @@ fn World.brief(self) -> Brief {
 
 // For each target, the lessons that have it, up to the number requested.
 fn World.given(self, lessons: [List<Int>]) -> List<Int> {
-  @wanted.map(target => {
+  @targets.map(target => {
     min(lessons.count(lesson => lesson.any(at => @lines[at].has(target))), target.lessons)
   })
 }
@@ -86,7 +86,7 @@ fn World.fits(self, phrases: [Int], lesson: Size) -> Bool {
 // lessons.
 fn World.worth(self, given: [Int]) -> (Int, Int, Int) {
   var short = 0
-  for at, target in @wanted {
+  for at, target in @targets {
     if given[at] < target.lessons { short += 1 }
   }
 
@@ -127,13 +127,13 @@ fn World.outcomes_by_lesson(self) -> List<List<Int>> {
     }
   }
 
-  var plans = Set.of([(0, List.filled(@wanted.size, 0))])
+  var plans = Set.of([(0, List.filled(@targets.size, 0))])
   for lesson in 0..@limits.size {
     fitting = choices.filter(((_, phrases, _)) => @fits(phrases, lesson))
     for (used, given) in plans.keys() {
       for (bits, _, brought) in fitting {
         if (used & bits) != 0 { continue }
-        more = List.filled_by(given.size, at => min(given[at] + brought[at], @wanted[at].lessons))
+        more = List.filled_by(given.size, at => min(given[at] + brought[at], @targets[at].lessons))
         plans.add((used | bits, more))
       }
     }
@@ -152,7 +152,7 @@ fn expect_best_coverage(world: World, outcomes: [List<Int>]) {
 
   planned = plan(brief)
   expect planned.is_best and world.worth_of(planned.course) == best
-  for target in 0..world.wanted.size {
+  for target in 0..world.targets.size {
     expect brief.supply(target) == outcomes.map(given => given[target]).max()
   }
 
@@ -189,7 +189,7 @@ fn World.allows(self, lessons: [List<Int>], order: [Size]) -> Bool {
 }
 
 fn World.different_targets(self, excerpt: Excerpt) -> Int {
-  @wanted.count(target => @lines[excerpt.first..excerpt.end].any(line => line.has(target)))
+  @targets.count(target => @lines[excerpt.first..excerpt.end].any(line => line.has(target)))
 }
 
 // An empty lesson has no average.
@@ -214,7 +214,10 @@ test "excerpts are compact, and go from isolated to crowded" (seed: u32, is_larg
   for lesson in course.lessons {
     for excerpt in lesson {
       lines = world.lines[excerpt.first..excerpt.end]
-      for edge in [0, lines.size - 1] { expect world.wanted.any(target => lines[edge].has(target)) }
+      for edge in [0, lines.size - 1] {
+        expect world.targets.any(target => lines[edge].has(target))
+      }
+
       expect not lines[1..].any(line => line.is_after_break)
     }
 
@@ -245,7 +248,7 @@ test "a lesson is only empty if no phrase with a target is left that fits it" (
   brief = world.brief()
   lessons = phrases_by_lesson(plan(brief).course)
   for at, line in world.lines {
-    if lessons.join([]).has(at) or not world.wanted.any(target => line.has(target)) { continue }
+    if lessons.join([]).has(at) or not world.targets.any(target => line.has(target)) { continue }
     for position, lesson in lessons {
       expect not lesson.is_empty() or not world.fits([at], position)
     }
@@ -259,7 +262,7 @@ fn World.most_lessons_filled(self) -> Int {
     for used in plans.keys() {
       for at, line in @lines {
         if used.has(at) or not @fits([at], lesson) { continue }
-        if @wanted.any(target => line.has(target)) { plans.add((used + [at]).sorted()) }
+        if @targets.any(target => line.has(target)) { plans.add((used + [at]).sorted()) }
       }
     }
   }
@@ -273,7 +276,7 @@ fn sparse_world(seed: u32, has_rests: Bool) -> World {
   (phrases, lessons) = (2 + rng.below(5), 2 + rng.below(4))
   var world = draw_world(edit rng, phrases, lessons, has_rests)
   for edit each in world.limits { each = limit(1 + rng.below(4), rng.below(5)) }
-  for edit target in world.wanted { target.lessons = 1 + rng.below(2) }
+  for edit target in world.targets { target.lessons = 1 + rng.below(2) }
   world
 }
 

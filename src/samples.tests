@@ -14,7 +14,7 @@ pub fn target_of(sounds: Str) -> Target { targets_of("target,lessons\n\"{sounds}
 // Each phrase is "seconds,effort,sounds", or "" for a break. Each target is "sounds,lessons".
 pub fn brief_of(
   phrases: [Str],
-  wanted: [Str],
+  target_rows: [Str],
   limits: [Load],
   longest_seconds: Int = 30,
   rest_ms: Amount = 0,
@@ -22,7 +22,7 @@ pub fn brief_of(
   rows = phrases.map(phrase => if phrase.is_empty() { "" } else { "Aria,{phrase}" })
   Brief(
     role.read("scene,seconds,effort,sounds\n" + rows.join("\n")),
-    targets_of("target,lessons\n" + wanted.join("\n")),
+    targets_of("target,lessons\n" + target_rows.join("\n")),
     copy limits,
     longest_seconds * 1000,
     rest_ms,

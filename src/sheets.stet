@@ -176,7 +176,7 @@ fn times_sung(brief: Brief, excerpts: [Excerpt], target: Target) -> Int {
 
 spec fn pattern_label(pattern: Pattern) -> [u8] {
   symbols = "[".bytes + pattern.typed.join(" ") + "]"
-  if pattern.place is some(wanted) { symbols + " (" + wanted.name + ")" } else { symbols }
+  if pattern.place is some(place) { symbols + " (" + place.name + ")" } else { symbols }
 }
 
 spec fn label(target: Target) -> [u8] {

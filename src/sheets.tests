@@ -1,8 +1,8 @@
 import ./planner
 import ./samples { brief_of, limit }
 
-fn printed(phrases: [Str], wanted: [Str], lessons: Size = 1) -> Text {
-  render(planner.plan(brief_of(phrases, wanted, List.filled(lessons, limit(60, 9)))))
+fn printed(phrases: [Str], target_rows: [Str], lessons: Size = 1) -> Text {
+  render(planner.plan(brief_of(phrases, target_rows, List.filled(lessons, limit(60, 9)))))
 }
 
 expect [0, 10_000, 59_999, 60_000, 600_250].map(ms => clock(ms))

@@ -3,8 +3,8 @@ import ./samples { brief_of, limit }
 
 test "each shortfall has its cause" {
   phrases = ["1,1,met all rare hard", "1,1,met all", "1,1,all", "1,9,hard", "1,1,left"]
-  wanted = ["met,2", "all,3", "rare,2", "hard,2", "left,1", "missing,1"]
-  brief = brief_of(phrases, wanted, List.filled(2, limit(5, 5)))
+  target_rows = ["met,2", "all,3", "rare,2", "hard,2", "left,1", "missing,1"]
+  brief = brief_of(phrases, target_rows, List.filled(2, limit(5, 5)))
   var draft = Draft(brief)
   draft.add(0, 0)
   draft.add(1, 1)

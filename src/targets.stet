@@ -36,7 +36,7 @@ spec fn times_from(sounds: Transcription, target: Target, start: Int, limit: Int
 }
 
 // Of all the stretches of symbols, how many are occurrences.
-pub spec fn times_in(sounds: Transcription, target: Target) -> Int {
+pub spec fn times_found(sounds: Transcription, target: Target) -> Int {
   opaque
 
   claim result >= 0
@@ -82,7 +82,7 @@ pub fn Target.occurrences(self, sounds: Transcription) -> List<Span> {
     every earlier in 0..i { result[earlier] != span }
   }
 
-  claim result.size == times_in(sounds, self)
+  claim result.size == times_found(sounds, self)
 
   // Each stretch that's of a size to match is tried once, against all the members together.
   size = sounds.symbols.size
@@ -111,17 +111,17 @@ pub fn read(text: Str, role_has_word_breaks: Bool) -> List<Target> {
   rows = spreadsheet.rows(text, ["target", "lessons"], optional: ["place", "group"])
   var targets = List<Target>()
   for row in rows {
-    wanted = read_pattern(row)
+    pattern = read_pattern(row)
     name = unicode.nfc(row.text("group"))
     group: Text? = if name.is_empty() { none } else { name }
     if group is not none and targets.find_where(earlier => earlier.group == group) is some(at) {
       check_same_lessons(row, targets[at])
-      check_not_listed(row, wanted, group, targets)
-      targets[at].members.push(wanted)
+      check_not_listed(row, pattern, group, targets)
+      targets[at].members.push(pattern)
     } else {
       lessons = read_lessons(row)
-      check_not_listed(row, wanted, group, targets)
-      targets.push(Target { group, members: [wanted], lessons })
+      check_not_listed(row, pattern, group, targets)
+      targets.push(Target { group, members: [pattern], lessons })
     }
   }
 
@@ -139,22 +139,22 @@ fn read_pattern(row: Row) -> Pattern {
   cell = row.text("place")
   if cell.is_empty() { return Pattern(sounds, none) }
 
-  wanted = Place.from_name(cell.lower_ascii()) else fail row.mistake(
+  place = Place.from_name(cell.lower_ascii()) else fail row.mistake(
     "\"place\" has to be initial, medial, final, across or empty, and not \"{cell}\""
   )
 
-  if wanted == :across and sounds.symbols.size == 1 {
+  if place == :across and sounds.symbols.size == 1 {
     fail row.mistake("\"place\" can't be across for a single symbol")
   }
 
-  Pattern(sounds, wanted)
+  Pattern(sounds, place)
 }
 
 // A pattern may be listed once in each group, and once outside them.
-fn check_not_listed(row: Row, wanted: Pattern, group: Text?, targets: [Target]) {
+fn check_not_listed(row: Row, pattern: Pattern, group: Text?, targets: [Target]) {
   for earlier in targets {
-    if earlier.group == group and earlier.members.any(member => member.is_same_as(wanted)) {
-      fail row.mistake("the target {wanted.name()} is already listed")
+    if earlier.group == group and earlier.members.any(member => member.is_same_as(pattern)) {
+      fail row.mistake("the target {pattern.name()} is already listed")
     }
   }
 }

@@ -124,13 +124,13 @@ test "sounds are found however they're typed, and shown as they were typed" (see
   for first in 0..spellings.size {
     pair = [first, rng.below(spellings.size)]
     sung = List.filled_by(6, _ => pair[rng.below(2)])
-    wanted = List.filled_by(1 + rng.below(3), _ => pair[rng.below(2)])
+    sequence = List.filled_by(1 + rng.below(3), _ => pair[rng.below(2)])
     starts = List
-      .filled_by(sung.size - wanted.size + 1, at => at)
-      .filter(at => sung[at..at + wanted.size] == wanted)
+      .filled_by(sung.size - sequence.size + 1, at => at)
+      .filter(at => sung[at..at + sequence.size] == sequence)
 
     written = type_out(edit rng, sung)
-    expect find(written, type_out(edit rng, wanted)) == starts
+    expect find(written, type_out(edit rng, sequence)) == starts
     expect Transcription.read(written).marked([]) == unicode.nfc(written)
   }
 }

@@ -3,7 +3,8 @@ part of draft
 
 proof fn has_at_least(slots: [Slot], phrases: [Phrase], lesson: Size, target: Target, at: Size) {
   require at < slots.size
-  claim times_in(slots, phrases, lesson, target) >= times_at(slots, phrases, lesson, target, at)
+  claim times_taught(slots, phrases, lesson, target)
+    >= times_in_slot(slots, phrases, lesson, target, at)
 }
 
 proof fn one_slot_changes(before: [Slot], after: [Slot], phrases: [Phrase], at: Size) {
@@ -11,15 +12,17 @@ proof fn one_slot_changes(before: [Slot], after: [Slot], phrases: [Phrase], at: 
   require every other, slot in before { other == at or after[other] == slot }
   claim every lesson: Size {
     every target: Target {
-      times_in(after, phrases, lesson, target) - times_at(after, phrases, lesson, target, at)
-        == times_in(before, phrases, lesson, target) - times_at(before, phrases, lesson, target, at)
+      times_taught(after, phrases, lesson, target)
+          - times_in_slot(after, phrases, lesson, target, at)
+        == times_taught(before, phrases, lesson, target)
+          - times_in_slot(before, phrases, lesson, target, at)
     }
   } by {
     sum_differs_at(
       range_list(0, before.size),
       at,
-      i => times_at(before, phrases, lesson, target, i),
-      i => times_at(after, phrases, lesson, target, i),
+      i => times_in_slot(before, phrases, lesson, target, i),
+      i => times_in_slot(after, phrases, lesson, target, i),
     )
   }
 }

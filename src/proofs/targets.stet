@@ -45,7 +45,7 @@ pub proof fn no_member_counts_again(
 ) {
   require after.members == before.members + [added]
   require any member in before.members { member.symbols == added.symbols and member.place is none }
-  claim times_in(sounds, after) == times_in(sounds, before)
+  claim times_found(sounds, after) == times_found(sounds, before)
 
   prove every start: Int {
     every end: Int {
