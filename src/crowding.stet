@@ -43,12 +43,19 @@ fn density(brief: Brief, excerpts: [Excerpt]) -> F64 {
   F64(occurrences) / F64(excerpts.sum(excerpt => excerpt.load.ms))
 }
 
-// The average number of different targets in an excerpt, and then, to break ties, their density.
-pub fn of(brief: Brief, excerpts: [Excerpt]) -> (F64, F64) {
+pub data Crowding {
+  average_targets: F64,  // the different targets in an average excerpt
+  density: F64,          // only used to break ties
+}
+
+pub fn of(brief: Brief, excerpts: [Excerpt]) -> Crowding {
   require not excerpts.is_empty()
 
   different = excerpts.sum(excerpt => different_targets(brief, excerpt))
-  (F64(different) / F64(excerpts.size), density(brief, excerpts))
+  Crowding {
+    average_targets: F64(different) / F64(excerpts.size),
+    density: density(brief, excerpts),
+  }
 }
 
 pub spec fn is_in_order(brief: Brief, excerpts: [Excerpt]) -> Bool {
@@ -71,10 +78,10 @@ pub fn order_excerpts(brief: Brief, edit excerpts: List<Excerpt>) {
 pub fn order_lessons(edit draft: Draft) {
   limits = draft.brief.limits
   loads = List.filled_by(limits.size, lesson => limits[lesson].minus(draft.room[lesson]))
-  ranks = List.filled_by(limits.size, lesson => rank(draft, lesson))
+  crowdings = List.filled_by(limits.size, lesson => of_lesson(draft, lesson))
 
   var order = List.filled_by(limits.size, lesson => Size(lesson))
-  averages = ranks.map(each => each?.0)
+  averages = crowdings.map(each => each?.average_targets)
   ordering.sort(
     edit order,
     averages,
@@ -83,7 +90,7 @@ pub fn order_lessons(edit draft: Draft) {
 
   // Ties are broken afterward, since a choice between equals could block a move that mattered more.
   average_at = order.map(lesson => averages[lesson])
-  ordering.sort(edit order, ranks.map(each => each?.1), (lesson, position) => {
+  ordering.sort(edit order, crowdings.map(each => each?.density), (lesson, position) => {
     averages[lesson] == average_at[position] and loads[lesson].is_within(limits[position])
   })
 
@@ -94,7 +101,7 @@ pub fn order_lessons(edit draft: Draft) {
   }
 }
 
-fn rank(draft: Draft, lesson: Size) -> (F64, F64)? {
+fn of_lesson(draft: Draft, lesson: Size) -> Crowding? {
   excerpts = draft.excerpts(lesson)
   if excerpts.is_empty() { none } else { of(draft.brief, excerpts) }
 }

@@ -48,7 +48,8 @@ fn lesson_sheet(course: Course, lesson: Size) -> Text {
 
   sheet.add(time_line(excerpts, brief.limits[lesson], brief.rest_ms))
   sheet.add("Targets: {tally(brief, excerpts)}\n")
-  sheet.add("Different targets per excerpt: {crowding.of(brief, excerpts).0.to_fixed(1)}\n")
+  average = crowding.of(brief, excerpts).average_targets
+  sheet.add("Different targets per excerpt: {average.to_fixed(1)}\n")
   spec head = sheet
   for at, excerpt in excerpts {
     invariant sheet
