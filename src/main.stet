@@ -34,8 +34,6 @@ Options is cli.Cli {
   rest as "--rest SECONDS"
 }
 
-const wrong_rest = "--rest has to be {load.time_format}"
-
 // The part of an option that's meant for a lesson.
 spec fn value_for(written: Str, lesson: Int) -> Str {
   parts = written.parts(',')
@@ -71,6 +69,17 @@ fn per_lesson(
   }
 
   values
+}
+
+fn wrong_seconds(option: Str) -> Mistake {
+  Mistake { message: "{option} has to be {load.time_format}" }
+}
+
+// Reads an option that has one number of seconds for the whole course, as milliseconds.
+fn seconds_option(option: Str, written: Str) -> Amount {
+  claim if succeeds { load.read_seconds(written) == result and result > 0 }
+
+  load.read_seconds(written) else fail wrong_seconds(option)
 }
 
 fn read_table<T: Owned>(file: cli.File, parse: fn(Str) -> T fails Mistake) -> T {
@@ -120,13 +129,8 @@ fn read_brief(options: Options) -> Brief {
   count = options.lessons
   times = per_lesson("--minutes", options.minutes, count, load.time_format, load.read_minutes)
   efforts = per_lesson("--effort", options.effort, count, load.effort_format, load.read_effort)
-  longest_ms = load.read_seconds(options.longest)
-    else fail Mistake { message: "--longest has to be {load.time_format}" }
-
-  rest_ms = match options.rest {
-    some(seconds) => load.read_seconds(seconds) else fail Mistake { message: wrong_rest }
-    none => 0
-  }
+  longest_ms = seconds_option("--longest", options.longest)
+  rest_ms = if options.rest is some(seconds) { seconds_option("--rest", seconds) } else { 0 }
 
   limits = List.filled_by(count, lesson => Load { ms: times[lesson], effort: efforts[lesson] })
   phrases = read_table(options.role, role.read)
@@ -134,6 +138,16 @@ fn read_brief(options: Options) -> Brief {
   target_list = read_table(options.targets, text => targets.read(text, has_word_breaks))
   Brief(phrases, target_list, limits, longest_ms, rest_ms)
 }
+
+fn refuse(mistake: Mistake) -> u8 {
+  claim result == 2
+
+  io.report(2, "diction: {system.unquoted_line(mistake.message)}")
+}
+
+// Every wrong value of --rest is promised the same message. That includes one that's missing or
+// looks like an option, which cli.read stops at, so that `read_brief` never sees it.
+fn is_wrong_rest(error: cli.Error) -> Bool { "{error.name}" == "--rest" }
 
 fn main() -> u8 {
   // A run that succeeds prints just the sheets of a course for the brief that it read.
@@ -148,17 +162,10 @@ fn main() -> u8 {
   }
 
   options = cli.read<Options>("diction") catch e {
-    if "{e.name}" == "--rest" {
-      return io.report(2, "diction: {system.unquoted_line(wrong_rest)}")
-    }
-
-    return cli.report(e)
+    return if is_wrong_rest(e) { refuse(wrong_seconds("--rest")) } else { cli.report(e) }
   }
 
-  brief = read_brief(options) catch mistake {
-    return io.report(2, "diction: {system.unquoted_line(mistake.message)}")
-  }
-
+  brief = read_brief(options) catch mistake { return refuse(mistake) }
   plan = planner.plan(brief)
   io.with_stdout(add => add(sheets.render(plan))) catch e {
     return io.report(3, "diction: the sheets are incomplete: {e}")
