@@ -1,22 +1,24 @@
 // All that the coach asks for, and an index of where the role has each target.
 import ./load { Amount, Load }
+import ./occurrences { occurs_at, times_found }
+import ./pattern { Pattern }
 import ./role { Phrase, are_linked }
-import ./targets { Target, occurs_at, times_found }
+import ./targets { Target }
 
 // A phrase has this target `count` times.
 pub data Hit { target: Size, count: Int }
 
-pub spec fn times_sung_in(phrase: Phrase, target: Target) -> Int {
-  claim result >= 0 and (result > 0) == is_sung_in(phrase, target)
+pub spec fn times_sung_in(phrase: Phrase, members: [Pattern]) -> Int {
+  claim result >= 0 and (result > 0) == is_sung_in(phrase, members)
 
-  times_found(phrase.sounds, target)
+  times_found(phrase.sounds, members)
 }
 
-pub spec fn is_sung_in(phrase: Phrase, target: Target) -> Bool {
+pub spec fn is_sung_in(phrase: Phrase, members: [Pattern]) -> Bool {
   opaque
 
   any start in 0..phrase.sounds.symbols.size {
-    any end in 0..phrase.sounds.symbols.size + 1 { occurs_at(phrase.sounds, target, start, end) }
+    any end in 0..phrase.sounds.symbols.size + 1 { occurs_at(phrase.sounds, members, start, end) }
   }
 }
 
@@ -24,11 +26,11 @@ pub spec fn is_sung_in(phrase: Phrase, target: Target) -> Bool {
 pub spec fn are_hits_of(hits: [Hit], phrase: Phrase, targets: [Target]) -> Bool {
   (every hit in hits {
     hit.target < targets.size
-      and hit.count == times_sung_in(phrase, targets[hit.target])
+      and hit.count == times_sung_in(phrase, targets[hit.target].members)
       and hit.count > 0
   })
     and (every at, target in targets {
-      if is_sung_in(phrase, target) {
+      if is_sung_in(phrase, target.members) {
         any hit in hits { hit.target == at }
       }
     })
@@ -38,14 +40,16 @@ pub spec fn are_hits_of(hits: [Hit], phrase: Phrase, targets: [Target]) -> Bool 
 }
 
 pub spec fn phrases_having(phrases: [Phrase], target: Target) -> Int {
-  phrases.count(phrase => is_sung_in(phrase, target))
+  phrases.count(phrase => is_sung_in(phrase, target.members))
 }
 
 // The sources are the phrases that have the target, each once.
 pub spec fn are_sources_of(sources: [Size], target: Target, phrases: [Phrase]) -> Bool {
-  (every at in sources { at < phrases.size and is_sung_in(phrases[at], target) })
+  (every at in sources {
+    at < phrases.size and is_sung_in(phrases[at], target.members)
+  })
     and (every at, phrase in phrases {
-      if is_sung_in(phrase, target) { sources.has(at) }
+      if is_sung_in(phrase, target.members) { sources.has(at) }
     })
     and sources.size == phrases_having(phrases, target)
 }
@@ -94,8 +98,8 @@ pub fn Brief.new(
         are_sources_of(sources[i], each, phrases[..if i < index { at + 1 } else { at }])
       }
 
-      count = target.occurrences(phrase.sounds).size
-      prove (count > 0) == is_sung_in(phrase, target)
+      count = occurrences.of(target.members, phrase.sounds).size
+      prove (count > 0) == is_sung_in(phrase, target.members)
       if count == 0 { continue }
       hits[at].push(Hit { target: index, count })
       sources[index].push(at)
@@ -124,7 +128,7 @@ spec fn has_target(brief: Brief, at: Int) -> Bool {
   claim result == (0 <= at < brief.hits.size and brief.hits[at].size > 0)
 
   0 <= at < brief.phrases.size
-    and any target in brief.targets { is_sung_in(brief.phrases[at], target) }
+    and any target in brief.targets { is_sung_in(brief.phrases[at], target.members) }
 }
 
 pub spec fn leads_to_target(brief: Brief, at: Int) -> Bool {

@@ -6,7 +6,7 @@ import ./ordering
 pub spec fn targets_in(brief: Brief, excerpt: Excerpt) -> Int {
   brief.targets.count(target => {
     any at in excerpt.first..excerpt.end {
-      at < brief.phrases.size and is_sung_in(brief.phrases[at], target)
+      at < brief.phrases.size and is_sung_in(brief.phrases[at], target.members)
     }
   })
 }
@@ -18,7 +18,8 @@ fn different_targets(brief: Brief, excerpt: Excerpt) -> Int {
   var is_sung = List.filled(brief.targets.size, false)
   for at in excerpt.first..excerpt.end {
     invariant every index, target in brief.targets {
-      is_sung[index] == any done in excerpt.first..at { is_sung_in(brief.phrases[done], target) }
+      is_sung[index]
+        == any done in excerpt.first..at { is_sung_in(brief.phrases[done], target.members) }
     }
 
     spec before = is_sung

@@ -60,7 +60,7 @@ spec fn times_in_slot(
   at: Int,
 ) -> Int {
   is_set = 0 <= at < min(slots.size, phrases.size) and slots[at].lesson == lesson
-  if is_set { times_sung_in(phrases[at], target) } else { 0 }
+  if is_set { times_sung_in(phrases[at], target.members) } else { 0 }
 }
 
 // How often the target is sung in the lesson.
@@ -94,7 +94,7 @@ pub fn Draft.add(edit self, phrase: Size, lesson: Size) {
         count
           == (old @counts)[other][target]
             + if other == lesson and @brief.hits[phrase][..i].any(done => done.target == target) {
-              times_sung_in(@brief.phrases[phrase], @brief.targets[target])
+              times_sung_in(@brief.phrases[phrase], @brief.targets[target].members)
             } else {
               0
             }
@@ -118,7 +118,7 @@ pub fn Draft.remove(edit self, phrase: Size) {
         count
           == (old @counts)[other][target]
             - if other == lesson and @brief.hits[phrase][..i].any(done => done.target == target) {
-              times_sung_in(@brief.phrases[phrase], @brief.targets[target])
+              times_sung_in(@brief.phrases[phrase], @brief.targets[target].members)
             } else {
               0
             }

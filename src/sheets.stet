@@ -5,11 +5,12 @@ import ./course { Course }
 import ./crowding
 import ./draft { Excerpt }
 import ./load { Amount, Load }
+import ./occurrences { occurs_at }
 import ./pattern { Pattern }
 import ./planner { Plan }
 import ./role { Phrase }
 import ./shortfalls { Shortfall }
-import ./targets { Target, occurs_at }
+import ./targets { Target }
 import ./transcription { Span, with_brackets }
 
 pub fn render(plan: Plan) -> Text {
@@ -126,7 +127,7 @@ fn spans_in(phrase: Phrase, targets: [Target]) -> List<Span> {
   claim every target in targets {
     every start in 0..sounds.symbols.size {
       every end in 0..sounds.symbols.size + 1 {
-        if occurs_at(sounds, target, start, end) {
+        if occurs_at(sounds, target.members, start, end) {
           any span in result { span.start == start and span.end == end }
         }
       }
@@ -134,12 +135,12 @@ fn spans_in(phrase: Phrase, targets: [Target]) -> List<Span> {
   }
 
   claim every span in result {
-    any target in targets { occurs_at(sounds, target, span.start, span.end) }
+    any target in targets { occurs_at(sounds, target.members, span.start, span.end) }
   }
 
   var spans = List<Span>()
   for target in targets {
-    for span in target.occurrences(phrase.sounds) { spans.push(span) }
+    for span in occurrences.of(target.members, phrase.sounds) { spans.push(span) }
   }
 
   spans
@@ -151,24 +152,24 @@ fn marked(brief: Brief, phrase: Phrase) -> Text {
   phrase.sounds.marked(spans_in(phrase, brief.targets))
 }
 
-// How often the target occurs in the excerpts' phrases.
-spec fn true_count(phrases: [Phrase], excerpts: [Excerpt], target: Target) -> Int {
+// How often a target with these members occurs in the excerpts' phrases.
+spec fn true_count(phrases: [Phrase], excerpts: [Excerpt], members: [Pattern]) -> Int {
   excerpts.sum(excerpt => {
     if excerpt.first <= excerpt.end <= phrases.size {
-      phrases[excerpt.first..excerpt.end].sum(phrase => times_sung_in(phrase, target))
+      phrases[excerpt.first..excerpt.end].sum(phrase => times_sung_in(phrase, members))
     } else {
       0
     }
   })
 }
 
-fn times_sung(brief: Brief, excerpts: [Excerpt], target: Target) -> Int {
-  claim result == true_count(brief.phrases, excerpts, target)
+fn times_sung(brief: Brief, excerpts: [Excerpt], members: [Pattern]) -> Int {
+  claim result == true_count(brief.phrases, excerpts, members)
 
   var count = 0
   for excerpt in excerpts {
     for phrase in brief.phrases[excerpt.first..excerpt.end] {
-      count += target.occurrences(phrase.sounds).size
+      count += occurrences.of(members, phrase.sounds).size
     }
   }
 
@@ -192,15 +193,17 @@ fn tally(brief: Brief, excerpts: [Excerpt]) -> Text {
   // It lists each target that's sung, with its true count, and no other.
   claim result
     == brief.targets
-      .filter(target => true_count(brief.phrases, excerpts, target) > 0)
+      .filter(target => true_count(brief.phrases, excerpts, target.members) > 0)
       .map(
-        target => label(target) + " ×" + signed_decimal(true_count(brief.phrases, excerpts, target))
+        target => label(target)
+          + " ×"
+          + signed_decimal(true_count(brief.phrases, excerpts, target.members))
       )
       .join(", ")
 
   var parts = List<Text>()
   for target in brief.targets {
-    count = times_sung(brief, excerpts, target)
+    count = times_sung(brief, excerpts, target.members)
     if count > 0 { parts.push("{target.label()} ×{count}") }
   }
 
@@ -210,7 +213,7 @@ fn tally(brief: Brief, excerpts: [Excerpt]) -> Text {
 fn summary(course: Course) -> Text {
   var rows: List<List<Text>> = [["Target", "Asked", "Given", "Times sung", "In lessons"]]
   for target in course.brief.targets {
-    rows.push(summary_row(course, target))
+    rows.push(target_row(course, target))
     if target.group is none { continue }
     for member in target.members { rows.push(member_row(course, member)) }
   }
@@ -218,32 +221,38 @@ fn summary(course: Course) -> Text {
   heading("Summary") + unicode.format_table(rows, [:left, :right, :right, :right])
 }
 
-fn summary_row(course: Course, target: Target) -> List<Text> {
-  claim result.size == 5 and result[0] == label(target)
-  claim result[1] == signed_decimal(target.lessons)
-  claim result[2] == signed_decimal(shortfalls.lessons_teaching(course, target))
-  claim result[3] == signed_decimal(
-    course.lessons.sum(lesson => true_count(course.brief.phrases, lesson, target))
-  )
-
-  lessons = shortfalls.appearances(course, target)
-  var times = 0
-  for excerpts in course.lessons { times += times_sung(course.brief, excerpts, target) }
-  numbers = if lessons.is_empty() { "none" } else { lessons.map(at => "{at + 1}").join(" ") }
-  [target.label(), "{target.lessons}", "{lessons.size}", "{times}", numbers]
+spec fn total_count(course: Course, members: [Pattern]) -> Int {
+  course.lessons.sum(lesson => true_count(course.brief.phrases, lesson, members))
 }
 
+fn target_row(course: Course, target: Target) -> List<Text> {
+  claim result.size == 5 and result[0] == label(target)
+  claim result[1] == signed_decimal(target.lessons)
+  claim result[2] == signed_decimal(shortfalls.lessons_teaching(course, target.members))
+  claim result[3] == signed_decimal(total_count(course, target.members))
+
+  summary_row(course, target.label(), "{target.lessons}", target.members)
+}
+
+// Nothing is asked for a group's member, so its row only shows what it was given.
 fn member_row(course: Course, member: Pattern) -> List<Text> {
   claim result.size == 5 and result[0] == "  ".bytes + pattern_label(member) and result[1] == "-"
-  claim result[2] == signed_decimal(shortfalls.lessons_teaching(course, Target.of_member(member)))
-  claim result[3] == signed_decimal(
-    course.lessons.sum(lesson => true_count(course.brief.phrases, lesson, Target.of_member(member)))
-  )
+  claim result[2] == signed_decimal(shortfalls.lessons_teaching(course, [member]))
+  claim result[3] == signed_decimal(total_count(course, [member]))
 
-  var row = summary_row(course, Target.of_member(member))
-  row[0] = "  {row[0]}"
-  row[1] = "-"
-  row
+  summary_row(course, "  {member.label()}", "-", [member])
+}
+
+fn summary_row(course: Course, name: Str, asked: Str, members: [Pattern]) -> List<Text> {
+  claim result.size == 5 and result[0] == name and result[1] == asked
+  claim result[2] == signed_decimal(shortfalls.lessons_teaching(course, members))
+  claim result[3] == signed_decimal(total_count(course, members))
+
+  lessons = shortfalls.appearances(course, members)
+  var times = 0
+  for excerpts in course.lessons { times += times_sung(course.brief, excerpts, members) }
+  numbers = if lessons.is_empty() { "none" } else { lessons.map(at => "{at + 1}").join(" ") }
+  [name, asked, "{lessons.size}", "{times}", numbers]
 }
 
 fn short_list(course: Course, is_best: Bool) -> Text {

@@ -3,47 +3,48 @@
 import ./brief { Brief, is_sung_in, phrases_having }
 import ./course { Course }
 import ./draft { Excerpt }
+import ./occurrences
+import ./pattern { Pattern }
 import ./role { Phrase }
-import ./targets { Target }
 
-spec fn is_taught_in(phrases: [Phrase], lesson: [Excerpt], target: Target) -> Bool {
+spec fn is_taught_in(phrases: [Phrase], lesson: [Excerpt], members: [Pattern]) -> Bool {
   any excerpt in lesson {
-    any at in excerpt.first..excerpt.end { at < phrases.size and is_sung_in(phrases[at], target) }
+    any at in excerpt.first..excerpt.end { at < phrases.size and is_sung_in(phrases[at], members) }
   }
 }
 
-pub spec fn lessons_teaching(course: Course, target: Target) -> Int {
-  course.lessons.count(lesson => is_taught_in(course.brief.phrases, lesson, target))
+pub spec fn lessons_teaching(course: Course, members: [Pattern]) -> Int {
+  course.lessons.count(lesson => is_taught_in(course.brief.phrases, lesson, members))
 }
 
-fn phrase_has(phrase: Phrase, target: Target) -> Bool {
-  claim result == is_sung_in(phrase, target)
+fn phrase_has(phrase: Phrase, members: [Pattern]) -> Bool {
+  claim result == is_sung_in(phrase, members)
 
-  not target.occurrences(phrase.sounds).is_empty()
+  not occurrences.of(members, phrase.sounds).is_empty()
 }
 
-fn lesson_has(phrases: [Phrase], lesson: [Excerpt], target: Target) -> Bool {
-  claim result == is_taught_in(phrases, lesson, target)
+fn lesson_has(phrases: [Phrase], lesson: [Excerpt], members: [Pattern]) -> Bool {
+  claim result == is_taught_in(phrases, lesson, members)
 
   for excerpt in lesson {
     for at in excerpt.first..excerpt.end {
-      if phrase_has(phrases[at], target) { return true }
+      if phrase_has(phrases[at], members) { return true }
     }
   }
 
   false
 }
 
-// The positions of the lessons that a target appears in.
-pub fn appearances(course: Course, target: Target) -> List<Int> {
-  claim result.size == lessons_teaching(course, target)
+// The positions of the lessons that have any of these members.
+pub fn appearances(course: Course, members: [Pattern]) -> List<Int> {
+  claim result.size == lessons_teaching(course, members)
   claim every at, lesson in course.lessons {
-    result.has(at) == is_taught_in(course.brief.phrases, lesson, target)
+    result.has(at) == is_taught_in(course.brief.phrases, lesson, members)
   }
 
   var found = List<Int>()
   for at, lesson in course.lessons {
-    if lesson_has(course.brief.phrases, lesson, target) { found.push(at) }
+    if lesson_has(course.brief.phrases, lesson, members) { found.push(at) }
   }
 
   found
@@ -54,19 +55,21 @@ pub data Shortfall { target: Size, lessons_given: Int }
 pub fn of(course: Course) -> List<Shortfall> {
   // Each target appears in the requested number of lessons, or is reported short.
   claim every at, target in course.brief.targets {
-    lessons_teaching(course, target) >= target.lessons or result.any(short => short.target == at)
+    lessons_teaching(course, target.members) >= target.lessons
+      or result.any(short => short.target == at)
   }
 
   // No other target is reported, and the number given is the true one.
   claim every short in result {
     short.target < course.brief.targets.size
-      and short.lessons_given == lessons_teaching(course, course.brief.targets[short.target])
+      and short.lessons_given
+        == lessons_teaching(course, course.brief.targets[short.target].members)
       and short.lessons_given < course.brief.targets[short.target].lessons
   }
 
   var shortfalls = List<Shortfall>()
   for at, target in course.brief.targets {
-    lessons_given = appearances(course, target).size
+    lessons_given = appearances(course, target.members).size
     if lessons_given < target.lessons { shortfalls.push(Shortfall { target: at, lessons_given }) }
   }
 
@@ -79,7 +82,8 @@ pub type Cause = absent | too_few_lessons | too_few_phrases | too_taxing | compe
 pub fn Shortfall.cause(self, brief: Brief) -> Cause {
   require @target < brief.targets.size
   spec target = brief.targets[@target]
-  claim (result == :absent) == every phrase in brief.phrases { not is_sung_in(phrase, target) }
+  claim (result == :absent)
+    == every phrase in brief.phrases { not is_sung_in(phrase, target.members) }
   claim (result == :too_few_phrases)
     == (0 < @lessons_given and @lessons_given == phrases_having(brief.phrases, target))
   claim if result == :too_few_lessons { @lessons_given == brief.limits.size }

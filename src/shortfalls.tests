@@ -20,7 +20,7 @@ test "two excerpts in one lesson count as one lesson" {
   brief = brief_of(["1,1,a", "", "1,1,a"], ["a,2"], List.filled(2, limit(5, 5)))
   var draft = Draft(brief)
   for phrase in [0, 1] { draft.add(phrase, 1) }
-  expect appearances(Course.of(draft), brief.targets[0]) == [1]
+  expect appearances(Course.of(draft), brief.targets[0].members) == [1]
   expect of(Course.of(draft)) == [Shortfall { target: 0, lessons_given: 1 }]
 }
 

@@ -1,11 +1,8 @@
-// The sounds and sequences that need work: reading them, and finding them in a phrase.
-part proofs/targets
-
+// The sounds and sequences that need work, and reading them.
 import unicode
-import ./pattern { Pattern, is_match }
+import ./pattern { Pattern }
 import ./place { Place }
 import ./spreadsheet { Mistake, Row }
-import ./transcription { Span, Transcription }
 
 // The members of a group, or one pattern by itself.
 pub type Target {
@@ -14,96 +11,8 @@ pub type Target {
   pub readonly lessons: Int,  // the number of separate lessons that it should appear in
 } where members.size >= 1 and (group is not none or members.size == 1) and lessons >= 1
 
-// What a member would be if it were listed by itself.
-pub fn Target.of_member(member: Pattern) -> Target {
-  claim result.group is none and result.members == [member]
-
-  Target { group: none, members: [member], lessons: 1 }
-}
-
 pub fn Target.label(self) -> Text {
   if @group is some(name) { "\{{name}}" } else { @members[0].label() }
-}
-
-// Whether the symbols from `start` up to `end` are an occurrence of the target.
-pub spec fn occurs_at(sounds: Transcription, target: Target, start: Int, end: Int) -> Bool {
-  any member in target.members { is_match(sounds, member, start, end) }
-}
-
-// How many of the stretches that begin at `start` and end before `limit` are occurrences.
-spec fn times_from(sounds: Transcription, target: Target, start: Int, limit: Int) -> Int {
-  range_list(0, limit).count(end => occurs_at(sounds, target, start, end))
-}
-
-// Of all the stretches of symbols, how many are occurrences.
-pub spec fn times_found(sounds: Transcription, target: Target) -> Int {
-  opaque
-
-  claim result >= 0
-
-  size = sounds.symbols.size
-  range_list(0, size).sum(start => times_from(sounds, target, start, size + 1))
-}
-
-// The sizes of the shortest member and the longest.
-fn Target.size_range(self) -> (Size, Size) {
-  claim 1 <= result.0 <= result.1
-  claim every member in @members { result.0 <= member.symbols.size <= result.1 }
-
-  var shortest = @members[0].symbols.size, longest = shortest
-  for member in @members {
-    shortest = min(shortest, member.symbols.size)
-    longest = max(longest, member.symbols.size)
-  }
-
-  (shortest, longest)
-}
-
-fn Target.matches(self, sounds: Transcription, span: Span) -> Bool {
-  require 0 <= span.start < span.end <= sounds.symbols.size
-  claim result == occurs_at(sounds, self, span.start, span.end)
-
-  @members.any(member => member.matches(sounds, span))
-}
-
-// Occurrences may overlap, but a stretch that several members match is only one.
-pub fn Target.occurrences(self, sounds: Transcription) -> List<Span> {
-  // None is invented, none is missed, and none is counted twice.
-  claim every span in result { occurs_at(sounds, self, span.start, span.end) }
-  claim every start in 0..sounds.symbols.size {
-    every end in 0..sounds.symbols.size + 1 {
-      if occurs_at(sounds, self, start, end) {
-        any span in result { span.start == start and span.end == end }
-      }
-    }
-  }
-
-  claim every i, span in result {
-    every earlier in 0..i { result[earlier] != span }
-  }
-
-  claim result.size == times_found(sounds, self)
-
-  // Each stretch that's of a size to match is tried once, against all the members together.
-  size = sounds.symbols.size
-  (shortest, longest) = @size_range()
-  var spans = List<Span>()
-  for start in 0..size {
-    spec before = spans.size
-    limit = min(start + longest, size) + 1
-    first = min(start + shortest, limit)
-    for end in first..limit {
-      invariant are_found_before(spans, sounds, self, start, end)
-      invariant spans.size == before + times_from(sounds, self, start, end)
-
-      span = Span { start, end }
-      if @matches(sounds, span) { spans.push(span) }
-    }
-
-    proof none_between(sounds, self, start, limit, size + 1)
-  }
-
-  spans
 }
 
 // In a role with no word breaks, each phrase would pass for one word, so places are refused.

@@ -1,4 +1,6 @@
+import ./occurrences
 import ./samples { joined_rows_message, mistake_in, targets_of }
+import ./transcription { Transcription }
 
 fn mistake_in_rows(rows: Str, headings: Str = "target,lessons") -> Text {
   mistake_in("{headings}\n{rows}", targets_of)
@@ -100,6 +102,7 @@ test "a member can't be listed twice in its group, nor a target twice beside it"
 
 test "a group counts a stretch once, and stretches that only overlap separately" {
   rows = "g,a b c,,1\ng,a,initial,\ng,a,,\ng,a,final,\ng,b c,final,"
-  found = targets_of("{with_group}\n{rows}")[0].occurrences(Transcription.read("a / a b c / b c d"))
+  group = targets_of("{with_group}\n{rows}")[0]
+  found = occurrences.of(group.members, Transcription.read("a / a b c / b c d"))
   expect found.map(span => (span.start, span.end)) == [(0, 1), (1, 2), (1, 4), (2, 4)]
 }

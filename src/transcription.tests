@@ -1,8 +1,9 @@
 import random
+import ./occurrences
 import ./samples { target_of }
 
 fn find(written: Str, target: Str) -> List<Int> {
-  target_of(target).occurrences(Transcription.read(written)).map(span => span.start)
+  occurrences.of(target_of(target).members, Transcription.read(written)).map(span => span.start)
 }
 
 test "a symbol never matches part of another" {

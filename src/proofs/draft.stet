@@ -5,6 +5,14 @@ proof fn has_at_least(slots: [Slot], phrases: [Phrase], lesson: Size, target: Ta
   require at < slots.size
   claim times_taught(slots, phrases, lesson, target)
     >= times_in_slot(slots, phrases, lesson, target, at)
+
+  // Leave this slot out, and what the others add up to isn't negative.
+  sum_differs_at(
+    range_list(0, slots.size),
+    at,
+    i => times_in_slot(slots, phrases, lesson, target, i),
+    i => if i == at { 0 } else { times_in_slot(slots, phrases, lesson, target, i) },
+  )
 }
 
 proof fn one_slot_changes(before: [Slot], after: [Slot], phrases: [Phrase], at: Size) {
