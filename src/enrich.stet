@@ -60,11 +60,13 @@ fn free_sources(draft: Draft) -> Int {
 }
 
 fn add_best(edit draft: Draft, lesson: Size, fair_share: Int) -> Bool {
-  var best: Offer? = none
+  var best: Offer? = none, passage = Passage {}
   for first in 0..draft.brief.phrases.size {
     invariant if best is some(top) { is_unpadded(draft.brief, top.first, top.end) }
 
-    offer = best_from(draft, lesson, first, fair_share) else continue
+    if not can_begin_at(draft, lesson, first) { continue }
+    passage.start_at(first)
+    offer = best_from(draft, lesson, edit passage, fair_share) else continue
     if best is some(top) and top.score >= offer.score { continue }
     best = offer
   }
@@ -77,15 +79,14 @@ fn add_best(edit draft: Draft, lesson: Size, fair_share: Int) -> Bool {
   true
 }
 
-// Tries each passage that would start at `first`, and offers the one that would do most.
-fn best_from(draft: Draft, lesson: Size, first: Size, fair_share: Int) -> Offer? {
+// Grows an empty passage as far as it can go, and offers the length that would do most.
+fn best_from(draft: Draft, lesson: Size, edit passage: Passage, fair_share: Int) -> Offer? {
+  proved require passage.end == passage.first
   claim if result is some(offer) { is_unpadded(draft.brief, offer.first, offer.end) }
 
-  if not can_begin_at(draft, lesson, first) { return none }
-
-  var best: Offer? = none, passage = Passage { first, end: first }
+  var best: Offer? = none
   while passage.can_grow(draft, lesson, fair_share) {
-    invariant passage.first == first and is_unpadded(draft.brief, first, passage.end - 1)
+    invariant is_unpadded(draft.brief, passage.first, passage.end - 1)
     invariant if best is some(top) { is_unpadded(draft.brief, top.first, top.end) }
 
     passage.grow(draft)
@@ -93,7 +94,7 @@ fn best_from(draft: Draft, lesson: Size, first: Size, fair_share: Int) -> Offer?
 
     score = appeal.of(draft, lesson, passage.addition())
     if best is some(top) and top.score >= score { continue }
-    best = Offer { first, end: passage.end, score }
+    best = Offer { first: passage.first, end: passage.end, score }
   }
 
   best
@@ -115,14 +116,26 @@ fn can_end_at(draft: Draft, lesson: Size, phrase: Size) -> Bool {
 // The phrases from `first` up to `end`, added up. The `added` fields leave out any phrases that the
 // lesson already has.
 type Passage {
-  first: Size,
-  end: Size,
+  first: Size = 0,
+  end: Size = 0,
   length_ms: Int = 0,
   targets: List<Size> = [],
   added_load: Load = Load {},
   added_hits: List<Hit> = [],
   added_sources: Int = 0,       // the phrases that have a target
   starts_excerpt: Bool = true,  // until it takes in one of the lesson's phrases
+}
+
+// Empties the passage, but keeps its lists' memory, since this is done at every phrase of the role.
+fn Passage.start_at(edit self, first: Size) {
+  @targets.clear()
+  @added_hits.clear()
+  self = Passage {
+    first,
+    end: first,
+    targets: replace(edit @targets, []),
+    added_hits: replace(edit @added_hits, []),
+  }
 }
 
 // Whether the passage may take in the phrase at `end`.

@@ -77,17 +77,17 @@ fn Search.serves(self, target: Size, move: Move) -> Bool {
 fn Search.next_move(self) -> Move? {
   brief = @draft.brief
   var reachable = Score {}, tightest: (Int, Size, Size)? = none
-  for target in 0..brief.targets.size {
-    if not coverage.is_short(@draft, target) {
-      reachable.count(brief.targets[target], @draft.lessons_with[target])
+  for index, target in brief.targets {
+    if not coverage.is_short(@draft, index) {
+      reachable.count(target, @draft.lessons_with[index])
       continue
     }
 
     var moves_by_lesson = List.filled(brief.limits.size, 0), usable_phrases = 0
-    for phrase in brief.sources[target] {
+    for phrase in brief.sources[index] {
       var is_usable = false
       for lesson, edit moves in moves_by_lesson {
-        if not @serves(target, Move { phrase, lesson }) { continue }
+        if not @serves(index, Move { phrase, lesson }) { continue }
         moves += 1
         is_usable = true
       }
@@ -96,10 +96,10 @@ fn Search.next_move(self) -> Move? {
     }
 
     more = min(usable_phrases, moves_by_lesson.count(moves => moves > 0))
-    reachable.count(brief.targets[target], @draft.lessons_with[target] + more)
+    reachable.count(target, @draft.lessons_with[index] + more)
     for lesson, moves in moves_by_lesson {
       if moves == 0 or (tightest is some((fewest, _, _)) and fewest <= moves) { continue }
-      tightest = (moves, target, lesson)
+      tightest = (moves, index, lesson)
     }
   }
 
