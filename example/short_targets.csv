@@ -1,0 +1,3 @@
+target,lessons
+ç,2
+x,2
