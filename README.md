@@ -199,8 +199,9 @@ is its singing alone, and so is the time that `--longest` and [density](#how-it-
 ## How it chooses
 1. It gets each target into its lessons, and uses no phrase twice. If they can't all be met, it
    tries to give every target one lesson, then to meet as many requests in full as it can, and then
-   to give the rest as many lessons as it can. This search is bounded, and the report says if it
-   stopped while a better plan might still exist.
+   to give the rest as many lessons as it can. So two targets that each ask for three lessons, with
+   room for four phrases in all, get three and one. This search is bounded, and the report says if
+   it stopped while a better plan might still exist.
 2. It fills the room that's left with the passages that give most practice for their effort and
    their time, with any rest. It looks for lone targets for the first lesson, and many together for
    the last. An excerpt may bridge a single phrase that has no target, in more than one spot, but
