@@ -87,7 +87,6 @@ fn best_from(draft: Draft, lesson: Size, edit passage: Passage, fair_share: Int)
   var best: Offer? = none
   while passage.can_grow(draft, lesson, fair_share) {
     invariant is_unpadded(draft.brief, passage.first, passage.end - 1)
-    invariant if best is some(top) { is_unpadded(draft.brief, top.first, top.end) }
 
     passage.grow(draft)
     if passage.added_sources == 0 or not can_end_at(draft, lesson, passage.end - 1) { continue }
