@@ -102,6 +102,7 @@ fn best_from(draft: Draft, lesson: Size, edit passage: Passage, fair_share: Int)
 // A passage begins and ends on a phrase with a target. It has to take in any of the lesson's own
 // phrases that it touches, so it may lengthen or join the excerpts that are there.
 fn can_begin_at(draft: Draft, lesson: Size, phrase: Size) -> Bool {
+  // The role's first phrase never follows on, so one that does has a phrase before it.
   not draft.brief.hits[phrase].is_empty()
     and not (draft.brief.phrases[phrase].follows_on and draft.lesson_of(phrase - 1) == lesson)
 }
